@@ -1,0 +1,13 @@
+# Notes
+
+## Open questions about the spec
+- **Is a token "changed" if its text was edited, but its value and position weren't?** Taken as yes, since a checker that skipped it would miss the edit. A token that an edit reaches into is always reported.
+- **Is the boundary exactly at an edit's end "beyond the edit"?** Taken as yes. The cursor reads only forwards, so no token from there on saw the edit.
+
+## Rules that must always hold
+1. After any edits, my tokens and their positions are those of a full scan.
+2. Applying the reported change to my old tokens, and shifting the later ones, gives the new ones.
+3. An invalid edit, or a scanner that doesn't advance, is refused and changes nothing. No other edit is refused.
+4. My text is exactly what my edits made it, and every byte of it is in exactly one token.
+5. My scanner can't learn anything about the text, even where it ends, without that being recorded.
+6. My scanner is rerun only from the earliest token that looked at the edit, and only as far as the first old boundary beyond the edit that it reaches in an equal state.

@@ -1,0 +1,3 @@
+// Keeps a text's tokens current through edits, by rerunning a scanner only where it's needed.
+
+pub module
