@@ -1,0 +1,100 @@
+// The cursor that a scanner reads through, and one call of a scanner.
+
+// A scanner's view of the text, from the start of the token that it's reading. Every read is
+// recorded, so that the token is scanned again if an edit touches anything that it depended on.
+//
+// It's unique because a scanner could otherwise read ahead through a copy, unrecorded. It doesn't
+// tell its place in the document or how much text is left, since distant edits change those.
+pub unique type Cursor {
+  text: [u8],  // This is UTF-8, and runs from the token's start to the document's end.
+  position: Size = 0,
+  marked_end: Size? = none,
+  looked: Size = 0,  // The end of the text counts as one more byte.
+}
+
+// Returns whether the text has ended. A scanner is never called at the end, so this starts false.
+pub fn Cursor.is_at_end(edit self) -> Bool { @byte_at(@position) is none }
+
+// Returns the next character without consuming it, or none at the end of the text. `peek(1)` is the
+// one after that, and so on. It has to step over those between, so to look far, use `mark_end`.
+pub fn Cursor.peek(edit self, ahead: Size = 0) -> Char? {
+  var offset = @position
+  for _ in 0..ahead { offset += (try @char_at(offset)).1 }
+  (try @char_at(offset)).0
+}
+
+// Consumes and returns the next character, or returns none at the end of the text.
+pub fn Cursor.next(edit self) -> ignorable Char? {
+  (char, size) = try @char_at(@position)
+  @position += size
+  char
+}
+
+// Returns whether `expected` comes next. It looks no further than the first difference.
+pub fn Cursor.is_at(edit self, expected: Str) -> Bool {
+  for index, byte in expected.bytes {
+    if @byte_at(@position + index) != byte { return false }
+  }
+
+  true
+}
+
+// Consumes `expected` if it comes next, and returns whether it did.
+pub fn Cursor.eat(edit self, expected: Str) -> ignorable Bool {
+  if not @is_at(expected) { return false }
+  @position += expected.size
+  true
+}
+
+// Consumes characters for as long as they pass a test, and returns whether there were any.
+pub fn Cursor.eat_while(edit self, accepts: fn(Char) -> Bool) -> ignorable Bool {
+  start = @position
+  while @char_at(@position) is some((char, size)) and accepts(char) { @position += size }
+  @position > start
+}
+
+// Returns all that this call of the scanner has consumed so far.
+pub fn Cursor.consumed(self) -> Str {
+  @text[..@position].utf8() else panic("a cursor only consumes whole characters")
+}
+
+// Ends the token here, unless it's marked again later. What's consumed after the last mark is only
+// lookahead, and is left for the next token. With no mark, the token is all that was consumed.
+pub fn Cursor.mark_end(edit self) { @marked_end = @position }
+
+fn Cursor.byte_at(edit self, offset: Size) -> u8? {
+  @looked = max(@looked, offset + 1)
+  @text.get(offset)
+}
+
+// Returns a character, and its size in bytes.
+inline fn Cursor.char_at(edit self, offset: Size) -> (Char, Size)? {
+  first = try @byte_at(offset)
+  if first < 0x80 { return (Char(first), 1) }
+  (char, size) = @text.decode_char(offset) else panic("a cursor's text is UTF-8")
+  @looked = max(@looked, offset + size)
+  (char, size)
+}
+
+// Reads one token, and returns it with the state that the next token starts in.
+pub type Scanner<Token, State> = pure fn(State, edit Cursor) -> (Token, State) uses nothing
+
+// What one call of a scanner did. Its sizes count bytes from the token's start, so they stay right
+// when the token moves.
+internal data Scan<Token: Owned, State: Owned> {
+  token: Token,
+  next_state: State,
+  size: Size,
+  looked: Size,
+}
+
+// Scans the token that `text` starts with. The size is 0 if the scanner didn't advance.
+internal fn scan_one<Token: Owned, State: Owned>(
+  text: [u8],
+  state: State,
+  scanner: Scanner<Token, State>,
+) -> Scan<Token, State> {
+  var cursor = Cursor { text }
+  (token, next_state) = scanner(state, edit cursor)
+  Scan { token, next_state, size: cursor.marked_end else cursor.position, looked: cursor.looked }
+}
