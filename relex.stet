@@ -24,7 +24,20 @@ Stalled is Shown {
   fn text(self) -> Text { "the scanner didn't advance at byte {@position}" }
 }
 
-// A text and its tokens.
+// Why a range can't be replaced.
+pub type InvalidEdit = reversed | outside_text | splits_character
+
+InvalidEdit is Shown {
+  fn text(self) -> Text {
+    match self {
+      :reversed => "the edit ends before it starts"
+      :outside_text => "the edit reaches outside the text"
+      :splits_character => "the edit starts or ends inside a character"
+    }
+  }
+}
+
+// A text and its tokens. Pass the same scanner to every call on one document.
 pub type Document<Token: Owned + Copy + Equal, State: Owned + Copy + Equal> {
   content: GapText,
   tokens: TokenList<Token, State>,
@@ -45,6 +58,76 @@ pub fn Document.new(
   }
 
   Document { content: GapText.new(text), tokens }
+}
+
+// Replaces the text from `start` up to `end`, and brings the tokens up to date. If it fails, the
+// text and the tokens are as they were.
+pub fn Document.replace(
+  edit self,
+  start: Int,
+  end: Int,
+  inserted: Str,
+  scanner: Scanner<Token, State>,
+) fails InvalidEdit | Stalled {
+  check_range(@content, start, end)
+  untouched = @content.size() - end
+  deleted = @content.slice(start, end)
+
+  @tokens.seek_first_affected(start)
+  @content.replace(start, end, inserted)
+  @content.move_gap(@tokens.start(@tokens.gap()))
+  Rescan { scans, kept_from } = rescan(@tokens, @content.after_gap(), untouched, scanner) catch e {
+    @content.replace(start, start + inserted.size, deleted)
+    fail e
+  }
+
+  @tokens.replace(kept_from, scans)
+}
+
+fn check_range(content: GapText, start: Int, end: Int) fails InvalidEdit {
+  if end < start { fail :reversed }
+  if start < 0 or end > content.size() { fail :outside_text }
+  if not content.is_boundary(start) or not content.is_boundary(end) { fail :splits_character }
+}
+
+// The scans that replace the old tokens from the gap up to index `kept_from`.
+type Rescan<Token: Owned, State: Owned> { scans: List<Scan<Token, State>>, kept_from: Size }
+
+// Scans `text`, which is the edited text from the tokens' gap on, until it rejoins the old tokens.
+// Its last `untouched` bytes come after the edit. An old boundary among those is as far from the
+// end as it was before, so that's how the two are lined up.
+fn rescan<Token: Owned, State: Owned + Equal>(
+  tokens: TokenList<Token, State>,
+  text: [u8],
+  untouched: Size,
+  scanner: Scanner<Token, State>,
+) -> Rescan<Token, State> fails Stalled {
+  var scans = List<Scan<Token, State>>(), remaining = text.size, kept_from = tokens.gap()
+  while remaining > 0 {
+    state: read State = if scans.last() is some(last) {
+      last.next_state
+    } else {
+      tokens.state(tokens.gap())
+    }
+
+    if remaining <= untouched {
+      while tokens.remaining(kept_from) > remaining { kept_from += 1 }
+      if tokens.remaining(kept_from) == remaining and tokens.state(kept_from) == state {
+        return Rescan { scans, kept_from }
+      }
+    }
+
+    offset = text.size - remaining
+    scan = scan_one(text[offset..], state, scanner)
+    if scan.size == 0 {
+      fail Stalled { position: tokens.start(tokens.gap()) + offset }
+    }
+
+    remaining -= scan.size
+    scans.push(scan)
+  }
+
+  Rescan { scans, kept_from: tokens.count() }
 }
 
 // Returns the size of the text in bytes.
