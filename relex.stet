@@ -17,6 +17,28 @@ pub type Scanner<Token, State> = cursor.Scanner<Token, State>
 // A token, and the part of the text that it covers.
 pub data Span<Token: Owned> { token: Token, start: Size, end: Size }
 
+// How an edit changed the tokens: from index `first`, `removed` old ones gave way to `inserted`,
+// and all the later ones moved by `shift` bytes. The tokens outside it have the same values and
+// cover the same text as before, even if they had to be scanned again.
+pub data Change<Token: Owned> {
+  first: Size,
+  removed: Size,
+  inserted: List<Span<Token>>,
+  shift: Int,
+}
+
+// Turns the list of tokens from before the edit into the list after it.
+pub fn Change.apply<Token: Owned + Copy>(self, edit spans: List<Span<Token>>) {
+  require @first + @removed <= spans.size
+
+  for edit span in spans[@first + @removed..] {
+    span.start += @shift
+    span.end += @shift
+  }
+
+  spans.replace_range(@first, @first + @removed, @inserted)
+}
+
 // The scanner returned a token of no size, at this position in the text that it was scanning.
 pub data Stalled { position: Size }
 
@@ -60,15 +82,15 @@ pub fn Document.new(
   Document { content: GapText.new(text), tokens }
 }
 
-// Replaces the text from `start` up to `end`, and brings the tokens up to date. If it fails, the
-// text and the tokens are as they were.
+// Replaces the text from `start` up to `end`, brings the tokens up to date, and returns how they
+// changed. If it fails, the text and the tokens are as they were.
 pub fn Document.replace(
   edit self,
   start: Int,
   end: Int,
   inserted: Str,
   scanner: Scanner<Token, State>,
-) fails InvalidEdit | Stalled {
+) -> ignorable Change<Token> fails InvalidEdit | Stalled {
   check_range(@content, start, end)
   untouched = @content.size() - end
   deleted = @content.slice(start, end)
@@ -81,7 +103,10 @@ pub fn Document.replace(
     fail e
   }
 
+  shift = inserted.size - (end - start)
+  change = describe_change(@tokens, scans, kept_from, start, untouched, shift)
   @tokens.replace(kept_from, scans)
+  change
 }
 
 fn check_range(content: GapText, start: Int, end: Int) fails InvalidEdit {
@@ -128,6 +153,59 @@ fn rescan<Token: Owned, State: Owned + Equal>(
   }
 
   Rescan { scans, kept_from: tokens.count() }
+}
+
+// Describes replacing the tokens from the gap up to `kept_from` by `scans`. It leaves out those at
+// either end that came out the same, unless the edit reached into their text.
+fn describe_change<Token: Owned + Copy + Equal, State: Owned>(
+  tokens: TokenList<Token, State>,
+  scans: [Scan<Token, State>],
+  kept_from: Size,
+  edit_start: Size,
+  untouched: Size,
+  shift: Int,
+) -> Change<Token> {
+  gap = tokens.gap()
+  pairs = min(scans.size, kept_from - gap)
+
+  var leading = 0
+  while leading < pairs
+      and tokens.start(gap + leading + 1) <= edit_start
+      and is_same_token(tokens.scan(gap + leading), scans[leading]) {
+    leading += 1
+  }
+
+  var trailing = 0
+  while leading + trailing < pairs
+      and tokens.remaining(kept_from - 1 - trailing) <= untouched
+      and is_same_token(tokens.scan(kept_from - 1 - trailing), scans[scans.size - 1 - trailing]) {
+    trailing += 1
+  }
+
+  first = gap + leading
+  inserted = lay_out(scans[leading..scans.size - trailing], tokens.start(first))
+  Change { first, removed: kept_from - trailing - first, inserted, shift }
+}
+
+fn is_same_token<Token: Owned + Equal, State: Owned>(
+  a: Scan<Token, State>,
+  b: Scan<Token, State>,
+) -> Bool {
+  a.size == b.size and a.token == b.token
+}
+
+// Places tokens end to end.
+fn lay_out<Token: Owned + Copy, State: Owned>(
+  scans: [Scan<Token, State>],
+  start: Size,
+) -> List<Span<Token>> {
+  var spans = List<Span<Token>>(), position = start
+  for scan in scans {
+    spans.push(Span { token: scan.token, start: position, end: position + scan.size })
+    position += scan.size
+  }
+
+  spans
 }
 
 // Returns the size of the text in bytes.
