@@ -1,4 +1,4 @@
-import relex { Stalled }
+import relex { InvalidEdit, Stalled }
 import ./language { Nesting, open, scan_or_stall, shown }
 
 // Shows the tokens after one edit.
@@ -46,6 +46,12 @@ test "an invalid edit is refused" {
   expect edited("aé", 0, each(4, Int.max_value()), "") fails :outside_text
   expect edited("aé", 2, 3, "") fails :splits_character
   expect edited("aé", 1, 2, "") fails :splits_character
+}
+
+test "an invalid edit says what was wrong" {
+  expect "{InvalidEdit.reversed}" == "the edit ends before it starts"
+  expect "{InvalidEdit.outside_text}" == "the edit reaches outside the text"
+  expect "{InvalidEdit.splits_character}" == "the edit starts or ends inside a character"
 }
 
 test "a stall far beyond the edit leaves the document as it was" {

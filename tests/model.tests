@@ -1,0 +1,196 @@
+// Compares a Document with a model that scans a plain list of characters from the start after every
+// edit. The scanner is made up from a seed, so that no test depends on one language's habits.
+import random
+import relex { Change, Cursor, Document, InvalidEdit, Span, Stalled }
+import splitmix
+
+// `edit_number` says when a token was scanned. `==` ignores it, so the package can't see it.
+type Token { kind: Int, edit_number: Int }
+
+Token is Equal {
+  fn equals(self, other: Self) -> Bool { @kind == other.kind }
+}
+
+// A token is up to `size` characters, and is decided by reading up to `window` of them.
+type Rule { size: Int, window: Int }
+
+// Few kinds and states make it likely that old and new tokens agree by chance.
+type Language { seed: u64, state_count: Int, can_stall: Bool }
+
+fn Language.choose(self, choices: Int, facts: Str) -> Int {
+  var hash = @seed
+  for byte in facts.bytes { hash = splitmix.mix(hash +% u64(byte)) }
+  Int(hash % u64(choices))
+}
+
+fn Language.rule(self, state: Int, first: Char) -> Rule {
+  size = 1 + @choose(3, "size {state} {first}")
+  lookahead = [0, 0, 0, 0, 1, 1, 2, 9][@choose(8, "lookahead {state} {first}")]
+  Rule { size, window: size + lookahead }
+}
+
+// Returns a token's kind and the next state, or none to stall. `seen` has a $ for the text's end.
+fn Language.decide(self, state: Int, seen: Str) -> (Int, Int)? {
+  if @can_stall and @choose(40, "stall {state} {seen}") == 0 { return none }
+  (@choose(2, "kind {seen}"), @choose(@state_count, "next {state} {seen}"))
+}
+
+fn Language.scan(self, edit_number: Int, state: Int, edit cursor: Cursor) -> (Token, Int) {
+  rule = @rule(state, cursor.peek() else panic("a scanner isn't called at the end"))
+  var seen = ""
+  for ahead in 0..rule.window {
+    char = cursor.peek(ahead) else '$'
+    seen.push_char(char)
+    if char == '$' { break }
+  }
+
+  (kind, next_state) = @decide(state, seen) else return (Token { kind: 0, edit_number }, state)
+  for _ in 0..rule.size { cursor.next() }
+  (Token { kind, edit_number }, next_state)
+}
+
+type ModelToken { span: Span<Token>, state: Int, looked_to: Int }
+type Model { text: Text, tokens: List<ModelToken>, final_state: Int }
+
+fn full_scan(language: Language, text: Str) -> Model {
+  chars = text.char_list() + ['$']
+  var tokens = List<ModelToken>(), state = 0, index = 0, start = 0
+  while start < text.size {
+    rule = language.rule(state, chars[index])
+    seen = Text.from_chars(chars[index..].first_items(rule.window))
+    (kind, next_state) = language.decide(state, seen) else fail Stalled { position: start }
+    end = start + text[start..].first_chars(rule.size).size
+    span = Span { token: Token { kind, edit_number: 0 }, start, end }
+    tokens.push(ModelToken { span, state, looked_to: start + seen.size })
+    (state, index, start) = (next_state, index + rule.size, end)
+  }
+
+  Model { text, tokens, final_state: state }
+}
+
+fn Model.spans(self) -> List<Span<Token>> { @tokens.map(token => token.span) }
+
+type Edit { start: Int, end: Int, inserted: Text }
+
+fn Edit.shift(self) -> Int { @inserted.size - (@end - @start) }
+
+fn Edit.problem(self, text: Str) -> InvalidEdit? {
+  if @end < @start { return :reversed }
+  if @start < 0 or @end > text.size { return :outside_text }
+  if text.slice(@start, @end) is none { :splits_character } else { none }
+}
+
+// The smallest change that includes every token that the edit reached into.
+fn smallest_change(
+  old_spans: [Span<Token>],
+  new_spans: [Span<Token>],
+  step: Edit,
+) -> Change<Token> {
+  shift = step.shift()
+  first = old_spans.filter(span => span.end <= step.start).common_prefix(new_spans).size
+  moved = old_spans
+    .filter(span => span.start >= step.end)
+    .map(span => Span { ..span, start: span.start + shift, end: span.end + shift })
+  kept = moved.common_suffix(new_spans).size
+  inserted = copy new_spans[first..new_spans.size - kept]
+  Change { first, removed: old_spans.size - first - kept, inserted, shift }
+}
+
+// The indexes of the new tokens that have to come from the scanner.
+fn must_scan(before: Model, after: Model, step: Edit) -> List<Int> {
+  first = before.tokens.find_where(token => token.looked_to > step.start) else before.tokens.size
+  rejoined = after.tokens.find_where(
+    token => before.tokens.any(
+      was => was.span.start >= step.end
+        and was.span.start + step.shift() == token.span.start
+        and was.state == token.state
+    )
+  )
+  List.filled_by((rejoined else after.tokens.size) - first, offset => first + offset)
+}
+
+fn check_edit(
+  language: Language,
+  edit document: Document<Token, Int>,
+  edit model: Model,
+  step: Edit,
+  edit_number: Int,
+) {
+  scanner = Language.scan(language, edit_number, _, _)
+  if step.problem(model.text) is some(problem) {
+    expect document.replace(step.start, step.end, step.inserted, scanner) fails InvalidEdit(found)
+      and found == problem
+    return
+  }
+
+  text = model.text[..step.start] + step.inserted + model.text[step.end..]
+  next = full_scan(language, text) catch stall {
+    expect document.replace(step.start, step.end, step.inserted, scanner) fails Stalled(found)
+      and found == stall
+    return
+  }
+
+  change = document.replace(step.start, step.end, step.inserted, scanner)
+  expect change == smallest_change(model.spans(), next.spans(), step)
+
+  var mirror = model.spans()
+  change.apply(edit mirror)
+  expect mirror == next.spans()
+
+  var scanned = List<Int>()
+  for index, span in document.spans() {
+    if span.token.edit_number == edit_number { scanned.push(index) }
+  }
+
+  expect scanned == must_scan(model, next, step)
+  model = next
+}
+
+fn open(language: Language, text: Str) -> Document<Token, Int> {
+  Document.new(text, 0, (state, edit cursor) => language.scan(0, state, edit cursor))
+}
+
+fn check_contents(document: Document<Token, Int>, model: Model) {
+  expect document.text() == model.text and document.spans() == model.spans()
+  expect document.final_state() == model.final_state
+  for index, span in model.spans() {
+    expect document.index_at(span.start) == index and document.index_at(span.end - 1) == index
+  }
+}
+
+fn random_text(edit rng: random.Rng, max_chars: Int) -> Text {
+  var text = ""
+  for _ in 0..rng.below(max_chars + 1) { text.add(["a", "a", "b", "b", "é", "🙂"][rng.below(6)]) }
+  text
+}
+
+test "any edits with any scanner agree with a full scan" (seed: u64, can_stall: Bool) {
+  var rng = random.new(seed)
+  language = Language { seed, state_count: 1 + rng.below(3), can_stall }
+  var document = open(language, ""), model = full_scan(language, "")
+  for edit_number in 1..=60 {
+    // A few of these are reversed or outside the text, and many split a character.
+    start = rng.below(model.text.size + 3) - 1
+    end = start + [-1, 0, 0, 0, 1, 1, 2, 4, 9][rng.below(9)]
+    inserted = random_text(edit rng, if rng.below(8) == 0 { 16 } else { 2 })
+    check_edit(language, edit document, edit model, Edit { start, end, inserted }, edit_number)
+    check_contents(document, model)
+  }
+}
+
+test "every small edit of a new document agrees with a full scan" (seed: u64) {
+  var rng = random.new(seed)
+  language = Language { seed, state_count: 2, can_stall: false }
+  original = full_scan(language, random_text(edit rng, 7))
+  opened = open(language, original.text)
+  check_contents(opened, original)
+  for start in 0..=original.text.size {
+    for end in start..=original.text.size {
+      for inserted in ["", "a", "bé"] {
+        var document = copy opened, model = copy original
+        check_edit(language, edit document, edit model, Edit { start, end, inserted }, 1)
+        check_contents(document, model)
+      }
+    }
+  }
+}
