@@ -1,0 +1,15 @@
+import system { FakeStdout }
+
+test "only the edited speech is checked again" {
+  var stdout = FakeStdout.new()
+  code = with Console = edit stdout { main() }
+  expect code == 0
+  expect stdout.out.utf8_lossy().lines() == [
+    "The whole script:",
+    "  scene_heading at 0: fine",
+    "  speech at 14: nothing is said",
+    "  action at 19: fine",
+    "After giving Ada a line:",
+    "  speech at 14: fine",
+  ]
+}
