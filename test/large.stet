@@ -1,0 +1,80 @@
+// Edits a text of 10 MB, checks the tokens against a full scan, and prints how long each job took.
+import random
+import relex { Cursor, Document }
+
+type Kind = word | number | comment | symbol
+type Code = Document<Kind, Bool>
+
+const line = "let total = price * 12 + shipping(weight)\n"
+const line_count = 240_000
+
+fn scan(is_in_comment: Bool, edit cursor: Cursor) -> (Kind, Bool) {
+  if is_in_comment or cursor.eat("/*") {
+    while not cursor.eat("*/") {
+      if cursor.next() is none | some('\n') { return (:comment, true) }
+    }
+
+    return (:comment, false)
+  }
+
+  if cursor.eat_while(char => char is 'a'..='z') { return (:word, false) }
+  if cursor.eat_while(char => char.is_digit()) { return (:number, false) }
+  cursor.next()
+  (:symbol, false)
+}
+
+// Runs a job, and returns the time that it took on average.
+fn timed(job: Str, repeats: Int, run: fn(Int)) -> Duration {
+  start = Clock.monotonic()
+  for round in 0..repeats { run(round) }
+  average = (Clock.monotonic() - start) / repeats
+  Console.print("{job}: {average}")
+  average
+}
+
+fn open(text: Str) -> Code {
+  Document.new(text, false, scan) catch e { panic("{e}") }
+}
+
+fn insert(edit document: Code, position: Int, text: Str) {
+  document.replace(position, position, text, scan) catch e { panic("{e}") }
+}
+
+fn main() -> u8 {
+  text = line.repeat(line_count)
+  var document = open("")
+  full_scan = timed("a full scan", 1, _ => document = open(text))
+  Console.print("{document.text_size()} bytes, {document.token_count()} tokens")
+
+  middle = line_count / 2 * line.size
+  _ = timed("a first edit in the middle", 1, _ => insert(edit document, middle, " "))
+  typing = timed("1,000 keystrokes", 100, round => {
+    for key in round * 1000..(round + 1) * 1000 {
+      insert(edit document, middle + key, line[key % line.size..][..1])
+    }
+  })
+
+  _ = timed("opening a comment", 1, _ => insert(edit document, middle, "/*"))
+  _ = timed("closing it", 1, _ => insert(edit document, middle + 2, "*/"))
+  _ = timed("indenting 100,000 lines", 1, _ => {
+    for row in 0..100_000 { insert(edit document, row * (line.size + 2), "  ") }
+  })
+
+  var rng = random.new(1)
+  _ = timed("an edit at a random place", 20, _ => {
+    insert(edit document, rng.below(document.text_size()), "7")
+  })
+
+  if document.spans() != open(document.text()).spans() {
+    Log.line("the tokens differ from a full scan's")
+    return 1
+  }
+
+  // Typing is over a thousand times faster than this needs, so a busy machine still passes.
+  if typing > full_scan {
+    Log.line("1,000 keystrokes took longer than one full scan")
+    return 1
+  }
+
+  0
+}
