@@ -11,6 +11,8 @@ pub unique type Cursor {
   marked_end: Size? = none,
   looked: Size = 0,  // The end of the text counts as one more byte.
 }
+  claim (@marked_end else 0) <= @position <= @text.size
+  claim @position <= @looked <= @text.size + 1
 
 // Returns whether the text has ended. A scanner is never called at the end, so this starts false.
 pub fn Cursor.is_at_end(edit self) -> Bool { @byte_at(@position) is none }
@@ -32,6 +34,9 @@ pub fn Cursor.next(edit self) -> ignorable Char? {
 
 // Returns whether `expected` comes next. It looks no further than the first difference.
 pub fn Cursor.is_at(edit self, expected: Str) -> Bool {
+  claim result == expected.bytes.is_prefix_of(@text[@position..])
+  claim @position == old @position and if result { @looked >= @position + expected.size }
+
   for index, byte in expected.bytes {
     if @byte_at(@position + index) != byte { return false }
   }
@@ -63,12 +68,16 @@ pub fn Cursor.consumed(self) -> Str {
 pub fn Cursor.mark_end(edit self) { @marked_end = @position }
 
 fn Cursor.byte_at(edit self, offset: Size) -> u8? {
+  proved require offset <= @text.size
+
   @looked = max(@looked, offset + 1)
   @text.get(offset)
 }
 
 // Returns a character, and its size in bytes.
 inline fn Cursor.char_at(edit self, offset: Size) -> (Char, Size)? {
+  proved require offset <= @text.size
+
   first = try @byte_at(offset)
   if first < 0x80 { return (Char(first), 1) }
   (char, size) = @text.decode_char(offset) else panic("a cursor's text is UTF-8")
@@ -94,7 +103,11 @@ internal fn scan_one<Token: Owned, State: Owned>(
   state: State,
   scanner: Scanner<Token, State>,
 ) -> Scan<Token, State> {
+  // A token lies within the text, and has looked at all of itself.
+  claim result.size <= text.size and result.size <= result.looked <= text.size + 1
+
   var cursor = Cursor { text }
   (token, next_state) = scanner(state, edit cursor)
+  if cursor.text.size != text.size { panic("a scanner has no way to get another cursor") }
   Scan { token, next_state, size: cursor.marked_end else cursor.position, looked: cursor.looked }
 }
