@@ -17,8 +17,22 @@ internal type TokenList<Token: Owned, State: Owned> {
   before: List<Before<Token, State>> = [],
   after: List<After<Token, State>> = [],  // The text's last token comes first.
 }
+  claim every token in @before { 0 < token.scan.size <= token.scan.looked }
+  claim every token in @after { 0 < token.scan.size <= token.scan.looked }
+  claim every index, token in @before { token.start == end_of(@before, index) }
+  claim every index, token in @after {
+    token.remaining == token.scan.size + size_of_last(@after, index)
+  }
+
+  claim every index, token in @before {
+    every earlier in 0..=index {
+      @before[earlier].start + @before[earlier].scan.looked <= token.reach
+    }
+  }
 
 internal fn TokenList.new(take initial_state: State) -> TokenList<Token, State> {
+  claim result.count() == 0 and identical(result.state_at(0), old initial_state)
+
   TokenList { initial_state }
 }
 
@@ -29,6 +43,7 @@ internal fn TokenList.gap(self) -> Size { @before.size }
 
 internal fn TokenList.scan(self, index: Size) -> read Scan<Token, State> {
   require index < @count()
+  claim identical(result, @scan_at(index))
 
   if index < @gap() { @before[index].scan } else { @after[@count() - 1 - index].scan }
 }
@@ -36,6 +51,7 @@ internal fn TokenList.scan(self, index: Size) -> read Scan<Token, State> {
 // Returns where a token starts. For the index after the last token, that's the end of the text.
 internal fn TokenList.start(self, index: Size) -> Size {
   require index <= @count()
+  claim result == @start_at(index)
 
   if index < @gap() { return @before[index].start }
   @gap_position() + @remaining(@gap()) - @remaining(index)
@@ -44,6 +60,7 @@ internal fn TokenList.start(self, index: Size) -> Size {
 // Returns the number of bytes from the start of a token after the gap to the end of the text.
 internal fn TokenList.remaining(self, index: Size) -> Size {
   require @gap() <= index <= @count()
+  claim result == @remaining_at(index)
 
   if index == @count() { 0 } else { @after[@count() - 1 - index].remaining }
 }
@@ -51,6 +68,7 @@ internal fn TokenList.remaining(self, index: Size) -> Size {
 // Returns the state that a token was scanned in. It takes the same indexes as `start`.
 internal fn TokenList.state(self, index: Size) -> read State {
   require index <= @count()
+  claim identical(result, @state_at(index))
 
   if index == 0 { @initial_state } else { @scan(index - 1).next_state }
 }
@@ -58,9 +76,12 @@ internal fn TokenList.state(self, index: Size) -> read State {
 // Returns the index of the token that holds the byte at a position.
 internal fn TokenList.index_at(self, position: Size) -> Size {
   require position < @start(@count())
+  claim result < @count() and @start_at(result) <= position < @start_at(result + 1)
 
   var low = 0, high = @count()
   while high - low > 1 {
+    invariant 0 <= low < high <= @count() and @start_at(low) <= position < @start_at(high)
+
     middle = low + (high - low) / 2
     if @start(middle) <= position { low = middle } else { high = middle }
   }
@@ -71,14 +92,28 @@ internal fn TokenList.index_at(self, position: Size) -> Size {
 // Moves the gap to just before the earliest token that looked at this position or beyond it. If no
 // token did, it goes after the last one.
 internal fn TokenList.seek_first_affected(edit self, position: Size) {
-  while @reach() > position { @move_gap_back() }
+  claim @is_same_as(old self)
+  claim every index in 0..@gap() { @looked_to(index) <= position }
+  claim @gap() == @count() or @looked_to(@gap()) > position
+
+  while @reach() > position {
+    invariant @is_same_as(old self)
+
+    @move_gap_back()
+  }
+
   while @after.last() is some(next) and @gap_position() + next.scan.looked <= position {
+    invariant @is_same_as(old self)
+    invariant every index in 0..@gap() { @looked_to(index) <= position }
+
     @move_gap_forward()
   }
 }
 
 // Adds a token just before the gap.
 internal fn TokenList.push(edit self, take scan: Scan<Token, State>) {
+  proved require 0 < scan.size <= scan.looked
+
   start = @gap_position()
   reach = max(@reach(), start + scan.looked)
   @before.push(Before { scan, start, reach })
@@ -86,19 +121,54 @@ internal fn TokenList.push(edit self, take scan: Scan<Token, State>) {
 
 // Replaces the tokens from the gap up to index `end`.
 internal fn TokenList.replace(edit self, end: Size, take scans: List<Scan<Token, State>>) {
+  spec was = old self
+  spec fresh = old scans
+  spec gap = was.gap()
+
   require @gap() <= end <= @count()
+  proved require every scan in scans { 0 < scan.size <= scan.looked }
+  claim @gap() == gap + fresh.size and @count() - @gap() == was.count() - end
+  claim identical(@state_at(0), was.state_at(0))
+  claim every index in 0..gap {
+    identical(@scan_at(index), was.scan_at(index)) and @start_at(index) == was.start_at(index)
+  }
+
+  claim every index in gap..@gap() { identical(@scan_at(index), fresh[index - gap]) }
+  claim every index in gap..=@gap() {
+    @start_at(index) == was.start_at(gap) + total_size(fresh, index - gap)
+  }
+
+  claim every index in @gap()..@count() {
+    identical(@scan_at(index), was.scan_at(index - @gap() + end))
+  }
+
+  claim every index in @gap()..=@count() {
+    @remaining_at(index) == was.remaining_at(index - @gap() + end)
+  }
 
   @after.truncate(@count() - end)
-  for scan in take scans { @push(scan) }
+  for done, scan in take scans {
+    invariant @before.size == gap + done and identical(@before[..gap], was.before)
+    invariant every index in gap..@gap() { identical(@before[index].scan, fresh[index - gap]) }
+    invariant every index in gap..=@gap() {
+      end_of(@before, index) == end_of(was.before, gap) + total_size(fresh, index - gap)
+    }
+
+    @push(scan)
+  }
 }
 
 fn TokenList.move_gap_back(edit self) {
+  claim @is_same_as(old self) and @gap() == (old self).gap() - 1
+
   remaining = @remaining(@gap())
   Before { scan, .. } = @before.pop() else panic("there's a token before the gap")
   @after.push(After { remaining: remaining + scan.size, scan })
 }
 
 fn TokenList.move_gap_forward(edit self) {
+  claim @is_same_as(old self) and @gap() == (old self).gap() + 1
+
   After { scan, .. } = @after.pop() else panic("there's a token after the gap")
   @push(scan)
 }
@@ -110,3 +180,75 @@ fn TokenList.gap_position(self) -> Size {
 
 // Returns the furthest position that any token before the gap looked to.
 fn TokenList.reach(self) -> Size { @before.last()?.reach else 0 }
+
+// The claims here and on Document are written in these terms, which don't depend on the gap.
+
+internal spec fn TokenList.scan_at(self, index: Int) -> Scan<Token, State> {
+  require 0 <= index < @count()
+
+  if index < @gap() { @before[index].scan } else { @after[@count() - 1 - index].scan }
+}
+
+internal spec fn TokenList.start_at(self, index: Int) -> Int {
+  require 0 <= index <= @count()
+
+  if index <= @gap() {
+    end_of(@before, index)
+  } else {
+    @text_size() - size_of_last(@after, @count() - index)
+  }
+}
+
+internal spec fn TokenList.state_at(self, index: Int) -> State {
+  require 0 <= index <= @count()
+
+  if index == 0 { @initial_state } else { @scan_at(index - 1).next_state }
+}
+
+internal spec fn TokenList.text_size(self) -> Int {
+  end_of(@before, @before.size) + size_of_last(@after, @after.size)
+}
+
+internal spec fn TokenList.remaining_at(self, index: Int) -> Int {
+  require 0 <= index <= @count()
+
+  @text_size() - @start_at(index)
+}
+
+internal spec fn TokenList.looked_to(self, index: Int) -> Int {
+  require 0 <= index < @count()
+
+  @start_at(index) + @scan_at(index).looked
+}
+
+internal spec fn TokenList.is_same_as(self, other: TokenList<Token, State>) -> Bool {
+  @count() == other.count()
+    and @text_size() == other.text_size()
+    and identical(@initial_state, other.initial_state)
+    and (every index in 0..@count() { identical(@scan_at(index), other.scan_at(index)) })
+    and every index in 0..=@count() { @start_at(index) == other.start_at(index) }
+}
+
+// The number of bytes in the first `count` scans.
+internal spec fn total_size<Token: Owned, State: Owned>(
+  scans: [Scan<Token, State>],
+  count: Int,
+) -> Int {
+  require 0 <= count <= scans.size
+
+  scans[..count].sum(scan => scan.size)
+}
+
+// Where the first `count` tokens end.
+spec fn end_of<Token: Owned, State: Owned>(before: [Before<Token, State>], count: Int) -> Int {
+  require 0 <= count <= before.size
+
+  if count == 0 { 0 } else { before[count - 1].start + before[count - 1].scan.size }
+}
+
+// The number of bytes in the text's last `count` tokens.
+spec fn size_of_last<Token: Owned, State: Owned>(after: [After<Token, State>], count: Int) -> Int {
+  require 0 <= count <= after.size
+
+  if count == 0 { 0 } else { after[count - 1].remaining }
+}
