@@ -4,6 +4,8 @@
 
 pub module
 
+part rescan, describe
+
 import ./cursor { Scan, scan_one }
 import ./gap_text { GapText }
 import ./token_list { TokenList }
@@ -113,99 +115,6 @@ fn check_range(content: GapText, start: Int, end: Int) fails InvalidEdit {
   if end < start { fail :reversed }
   if start < 0 or end > content.size() { fail :outside_text }
   if not content.is_boundary(start) or not content.is_boundary(end) { fail :splits_character }
-}
-
-// The scans that replace the old tokens from the gap up to index `kept_from`.
-type Rescan<Token: Owned, State: Owned> { scans: List<Scan<Token, State>>, kept_from: Size }
-
-// Scans `text`, which is the edited text from the tokens' gap on, until it rejoins the old tokens.
-// Its last `untouched` bytes come after the edit. An old boundary among those is as far from the
-// end as it was before, so that's how the two are lined up.
-fn rescan<Token: Owned, State: Owned + Equal>(
-  tokens: TokenList<Token, State>,
-  text: [u8],
-  untouched: Size,
-  scanner: Scanner<Token, State>,
-) -> Rescan<Token, State> fails Stalled {
-  var scans = List<Scan<Token, State>>(), remaining = text.size, kept_from = tokens.gap()
-  while remaining > 0 {
-    state: read State = if scans.last() is some(last) {
-      last.next_state
-    } else {
-      tokens.state(tokens.gap())
-    }
-
-    if remaining <= untouched {
-      while tokens.remaining(kept_from) > remaining { kept_from += 1 }
-      if tokens.remaining(kept_from) == remaining and tokens.state(kept_from) == state {
-        return Rescan { scans, kept_from }
-      }
-    }
-
-    offset = text.size - remaining
-    scan = scan_one(text[offset..], state, scanner)
-    if scan.size == 0 {
-      fail Stalled { position: tokens.start(tokens.gap()) + offset }
-    }
-
-    remaining -= scan.size
-    scans.push(scan)
-  }
-
-  Rescan { scans, kept_from: tokens.count() }
-}
-
-// Describes replacing the tokens from the gap up to `kept_from` by `scans`. It leaves out those at
-// either end that came out the same, unless the edit reached into their text.
-fn describe_change<Token: Owned + Copy + Equal, State: Owned>(
-  tokens: TokenList<Token, State>,
-  scans: [Scan<Token, State>],
-  kept_from: Size,
-  edit_start: Size,
-  untouched: Size,
-  shift: Int,
-) -> Change<Token> {
-  gap = tokens.gap()
-  pairs = min(scans.size, kept_from - gap)
-
-  var leading = 0
-  while leading < pairs
-      and tokens.start(gap + leading + 1) <= edit_start
-      and is_same_token(tokens.scan(gap + leading), scans[leading]) {
-    leading += 1
-  }
-
-  var trailing = 0
-  while leading + trailing < pairs
-      and tokens.remaining(kept_from - 1 - trailing) <= untouched
-      and is_same_token(tokens.scan(kept_from - 1 - trailing), scans[scans.size - 1 - trailing]) {
-    trailing += 1
-  }
-
-  first = gap + leading
-  inserted = lay_out(scans[leading..scans.size - trailing], tokens.start(first))
-  Change { first, removed: kept_from - trailing - first, inserted, shift }
-}
-
-fn is_same_token<Token: Owned + Equal, State: Owned>(
-  a: Scan<Token, State>,
-  b: Scan<Token, State>,
-) -> Bool {
-  a.size == b.size and a.token == b.token
-}
-
-// Places tokens end to end.
-fn lay_out<Token: Owned + Copy, State: Owned>(
-  scans: [Scan<Token, State>],
-  start: Size,
-) -> List<Span<Token>> {
-  var spans = List<Span<Token>>(), position = start
-  for scan in scans {
-    spans.push(Span { token: scan.token, start: position, end: position + scan.size })
-    position += scan.size
-  }
-
-  spans
 }
 
 // Returns the size of the text in bytes.

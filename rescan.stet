@@ -1,0 +1,43 @@
+// Scanning an edited text until it rejoins the old tokens.
+
+part of relex
+
+// The scans that replace the old tokens from the gap up to index `kept_from`.
+type Rescan<Token: Owned, State: Owned> { scans: List<Scan<Token, State>>, kept_from: Size }
+
+// Scans `text`, which is the edited text from the tokens' gap on, until it rejoins the old tokens.
+// Its last `untouched` bytes come after the edit. An old boundary among those is as far from the
+// end as it was before, so that's how the two are lined up.
+fn rescan<Token: Owned, State: Owned + Equal>(
+  tokens: TokenList<Token, State>,
+  text: [u8],
+  untouched: Size,
+  scanner: Scanner<Token, State>,
+) -> Rescan<Token, State> fails Stalled {
+  var scans = List<Scan<Token, State>>(), remaining = text.size, kept_from = tokens.gap()
+  while remaining > 0 {
+    state: read State = if scans.last() is some(last) {
+      last.next_state
+    } else {
+      tokens.state(tokens.gap())
+    }
+
+    if remaining <= untouched {
+      while tokens.remaining(kept_from) > remaining { kept_from += 1 }
+      if tokens.remaining(kept_from) == remaining and tokens.state(kept_from) == state {
+        return Rescan { scans, kept_from }
+      }
+    }
+
+    offset = text.size - remaining
+    scan = scan_one(text[offset..], state, scanner)
+    if scan.size == 0 {
+      fail Stalled { position: tokens.start(tokens.gap()) + offset }
+    }
+
+    remaining -= scan.size
+    scans.push(scan)
+  }
+
+  Rescan { scans, kept_from: tokens.count() }
+}
