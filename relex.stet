@@ -120,12 +120,15 @@ fn check_range(content: GapText, start: Int, end: Int) fails InvalidEdit {
 // Returns the size of the text in bytes.
 pub fn Document.text_size(self) -> Size { @content.size() }
 
+// Returns whether a character starts at this position, or the text ends there.
+pub fn Document.is_boundary(self, position: Int) -> Bool { @content.is_boundary(position) }
+
 // Returns a copy of the text.
 pub fn Document.text(self) -> Text { @slice(0, @text_size()) }
 
 // Returns a copy of part of the text. Both ends have to be between characters, as a Span's are.
 pub fn Document.slice(self, start: Size, end: Size) -> Text {
-  require start <= end, @content.is_boundary(start), @content.is_boundary(end)
+  require start <= end, @is_boundary(start), @is_boundary(end)
 
   @content.slice(start, end).into_text() else panic("a document's text is UTF-8")
 }

@@ -44,3 +44,8 @@ test "a range has the tokens that hold any of its bytes" {
 
   expect document.spans_in(Int.min_value(), Int.max_value()) == document.spans()
 }
+
+test "a boundary is between characters" {
+  document = open("aé")
+  expect [-1, 0, 1, 2, 3, 4].filter(position => document.is_boundary(position)) == [0, 1, 3]
+}
