@@ -7,8 +7,8 @@ pub module
 part rescan, describe
 
 import ./cursor { Scan, scan_one }
-import ./gap_text { GapText }
-import ./token_list { TokenList }
+import ./gap_text { GapText, is_between_characters }
+import ./token_list { TokenList, total_size }
 
 pub type Cursor = cursor.Cursor
 
@@ -66,6 +66,8 @@ pub type Document<Token: Owned + Copy + Equal, State: Owned + Copy + Equal> {
   content: GapText,
   tokens: TokenList<Token, State>,
 }
+  // The tokens lie end to end from position 0, so every byte is in exactly one.
+  claim @tokens.text_size() == @bytes().size
 
 // Scans a whole text.
 pub fn Document.new(
@@ -73,8 +75,12 @@ pub fn Document.new(
   take initial_state: State,
   scanner: Scanner<Token, State>,
 ) -> Document<Token, State> fails Stalled {
+  claim if succeeds { result.bytes() == text.bytes }
+
   var tokens = TokenList<Token, State>.new(initial_state), position = 0
   while position < text.size {
+    invariant tokens.gap() == tokens.count() and position == tokens.text_size() <= text.size
+
     scan = scan_one(text.bytes[position..], tokens.state(tokens.count()), scanner)
     if scan.size == 0 { fail Stalled { position } }
     position += scan.size
@@ -93,6 +99,14 @@ pub fn Document.replace(
   inserted: Str,
   scanner: Scanner<Token, State>,
 ) -> ignorable Change<Token> fails InvalidEdit | Stalled {
+  spec was = old self
+
+  claim (fails InvalidEdit) == not is_valid_range(was.bytes(), start, end)
+  claim if fails { @bytes() == was.bytes() and @tokens.is_same_as(was.tokens) }
+  claim if succeeds {
+    @bytes() == was.bytes()[..start] + inserted.bytes + was.bytes()[end..]
+  }
+
   check_range(@content, start, end)
   untouched = @content.size() - end
   deleted = @content.slice(start, end)
@@ -112,6 +126,8 @@ pub fn Document.replace(
 }
 
 fn check_range(content: GapText, start: Int, end: Int) fails InvalidEdit {
+  claim succeeds == is_valid_range(content.bytes(), start, end)
+
   if end < start { fail :reversed }
   if start < 0 or end > content.size() { fail :outside_text }
   if not content.is_boundary(start) or not content.is_boundary(end) { fail :splits_character }
@@ -124,11 +140,16 @@ pub fn Document.text_size(self) -> Size { @content.size() }
 pub fn Document.is_boundary(self, position: Int) -> Bool { @content.is_boundary(position) }
 
 // Returns a copy of the text.
-pub fn Document.text(self) -> Text { @slice(0, @text_size()) }
+pub fn Document.text(self) -> Text {
+  claim result.bytes == @bytes()
+
+  @slice(0, @text_size())
+}
 
 // Returns a copy of part of the text. Both ends have to be between characters, as a Span's are.
 pub fn Document.slice(self, start: Size, end: Size) -> Text {
   require start <= end, @is_boundary(start), @is_boundary(end)
+  claim result.bytes == @bytes()[start..end]
 
   @content.slice(start, end).into_text() else panic("a document's text is UTF-8")
 }
@@ -137,16 +158,34 @@ pub fn Document.token_count(self) -> Size { @tokens.count() }
 
 // Returns the token with this index, if there is one.
 pub fn Document.get(self, index: Int) -> Span<Token>? {
+  claim (result is not none) == (0 <= index < @token_count())
+  claim if result is some(span) { is_span_of(span, @tokens, index) }
+
   if 0 <= index < @token_count() { @span(index) } else { none }
 }
 
 // Returns the index of the token that holds the byte at a position, or none outside the text.
 pub fn Document.index_at(self, position: Int) -> Size? {
+  claim (result is not none) == (0 <= position < @bytes().size)
+  claim if result is some(index) {
+    @get(index) is some(span) and span.start <= position < span.end
+  }
+
   if 0 <= position < @text_size() { @tokens.index_at(position) } else { none }
 }
 
 // Returns all the tokens, in order.
 pub fn Document.spans(self) -> List<Span<Token>> {
+  claim result.size == @token_count()
+  claim every index, span in result { is_span_of(span, @tokens, index) }
+
+  // No token is empty, and together they cover the text with no gap or overlap.
+  claim every index, span in result {
+    span.start < span.end and span.start == if index == 0 { 0 } else { result[index - 1].end }
+  }
+
+  claim (result.last()?.end else 0) == @bytes().size
+
   List.filled_by(@token_count(), index => @span(index))
 }
 
@@ -164,7 +203,29 @@ pub fn Document.spans_in(self, start: Int, end: Int) -> List<Span<Token>> {
 pub fn Document.final_state(self) -> read State { @tokens.state(@token_count()) }
 
 fn Document.span(self, index: Size) -> Span<Token> {
+  require index < @token_count()
+  claim is_span_of(result, @tokens, index)
+
   scan = @tokens.scan(index)
   start = @tokens.start(index)
   Span { token: scan.token, start, end: start + scan.size }
+}
+
+// The claims above are written in these terms.
+
+spec fn Document.bytes(self) -> [u8] { @content.bytes() }
+
+spec fn is_valid_range(text: [u8], start: Int, end: Int) -> Bool {
+  start <= end and is_between_characters(text, start) and is_between_characters(text, end)
+}
+
+spec fn is_span_of<Token: Owned, State: Owned>(
+  span: Span<Token>,
+  tokens: TokenList<Token, State>,
+  index: Int,
+) -> Bool {
+  0 <= index < tokens.count()
+    and identical(span.token, tokens.scan_at(index).token)
+    and span.start == tokens.start_at(index)
+    and span.end == tokens.start_at(index + 1)
 }

@@ -14,8 +14,20 @@ fn rescan<Token: Owned, State: Owned + Equal>(
   untouched: Size,
   scanner: Scanner<Token, State>,
 ) -> Rescan<Token, State> fails Stalled {
+  claim if succeeds {
+    tokens.gap() <= result.kept_from <= tokens.count()
+      and tokens.remaining_at(result.kept_from) <= untouched
+      and total_size(result.scans, result.scans.size) + tokens.remaining_at(result.kept_from)
+        == text.size
+      and every scan in result.scans { 0 < scan.size <= scan.looked }
+  }
+
   var scans = List<Scan<Token, State>>(), remaining = text.size, kept_from = tokens.gap()
   while remaining > 0 {
+    invariant tokens.gap() <= kept_from <= tokens.count()
+    invariant remaining >= 0 and total_size(scans, scans.size) + remaining == text.size
+    invariant every scan in scans { 0 < scan.size <= scan.looked }
+
     state: read State = if scans.last() is some(last) {
       last.next_state
     } else {
