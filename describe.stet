@@ -12,6 +12,38 @@ fn describe_change<Token: Owned + Copy + Equal, State: Owned>(
   untouched: Size,
   shift: Int,
 ) -> Change<Token> {
+  spec gap_index = tokens.gap()
+  spec base = tokens.start_at(gap_index)
+
+  require tokens.gap() <= kept_from <= tokens.count()
+  proved require base <= edit_start and tokens.remaining_at(kept_from) <= untouched
+  claim result.shift == shift
+    and gap_index <= result.first
+    and result.first + result.removed <= kept_from
+  claim scans.size - result.inserted.size == kept_from - gap_index - result.removed
+  claim tokens.start_at(result.first) <= edit_start
+  claim tokens.remaining_at(result.first + result.removed) <= untouched
+  claim every index in gap_index..result.first {
+    tokens.scan_at(index).token == scans[index - gap_index].token
+  }
+
+  claim every index in gap_index..=result.first {
+    tokens.start_at(index) == base + total_size(scans, index - gap_index)
+  }
+
+  claim every index, span in result.inserted {
+    is_laid_out(span, scans, result.first - gap_index + index, base)
+  }
+
+  claim every index in result.first + result.removed..kept_from {
+    tokens.scan_at(index).token == scans[index - kept_from + scans.size].token
+  }
+
+  claim every index in result.first + result.removed..=kept_from {
+    tokens.start_at(kept_from) - tokens.start_at(index)
+      == total_size(scans, scans.size) - total_size(scans, index - kept_from + scans.size)
+  }
+
   gap = tokens.gap()
   pairs = min(scans.size, kept_from - gap)
 
@@ -19,6 +51,15 @@ fn describe_change<Token: Owned + Copy + Equal, State: Owned>(
   while leading < pairs
       and tokens.start(gap + leading + 1) <= edit_start
       and is_same_token(tokens.scan(gap + leading), scans[leading]) {
+    invariant 0 <= leading <= pairs and tokens.start_at(gap + leading) <= edit_start
+    invariant every index in gap..gap + leading {
+      tokens.scan_at(index).token == scans[index - gap].token
+    }
+
+    invariant every index in gap..=gap + leading {
+      tokens.start_at(index) == base + total_size(scans, index - gap)
+    }
+
     leading += 1
   }
 
@@ -26,6 +67,17 @@ fn describe_change<Token: Owned + Copy + Equal, State: Owned>(
   while leading + trailing < pairs
       and tokens.remaining(kept_from - 1 - trailing) <= untouched
       and is_same_token(tokens.scan(kept_from - 1 - trailing), scans[scans.size - 1 - trailing]) {
+    invariant 0 <= trailing <= pairs - leading
+      and tokens.remaining_at(kept_from - trailing) <= untouched
+    invariant every index in kept_from - trailing..kept_from {
+      tokens.scan_at(index).token == scans[index - kept_from + scans.size].token
+    }
+
+    invariant every index in kept_from - trailing..=kept_from {
+      tokens.start_at(kept_from) - tokens.start_at(index)
+        == total_size(scans, scans.size) - total_size(scans, index - kept_from + scans.size)
+    }
+
     trailing += 1
   }
 
@@ -46,11 +98,29 @@ fn lay_out<Token: Owned + Copy, State: Owned>(
   scans: [Scan<Token, State>],
   start: Size,
 ) -> List<Span<Token>> {
+  claim result.size == scans.size
+  claim every index, span in result { is_laid_out(span, scans, index, start) }
+
   var spans = List<Span<Token>>(), position = start
-  for scan in scans {
+  for done, scan in scans {
+    invariant spans.size == done and position == start + total_size(scans, done)
+    invariant every index, span in spans { is_laid_out(span, scans, index, start) }
+
     spans.push(Span { token: scan.token, start: position, end: position + scan.size })
     position += scan.size
   }
 
   spans
+}
+
+spec fn is_laid_out<Token: Owned, State: Owned>(
+  span: Span<Token>,
+  scans: [Scan<Token, State>],
+  index: Int,
+  start: Int,
+) -> Bool {
+  0 <= index < scans.size
+    and identical(span.token, scans[index].token)
+    and span.start == start + total_size(scans, index)
+    and span.end == start + total_size(scans, index + 1)
 }

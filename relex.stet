@@ -31,7 +31,18 @@ pub data Change<Token: Owned> {
 
 // Turns the list of tokens from before the edit into the list after it.
 pub fn Change.apply<Token: Owned + Copy>(self, edit spans: List<Span<Token>>) {
+  spec was = old spans
+
   require @first + @removed <= spans.size
+  claim spans.size == was.size - @removed + @inserted.size
+  claim every index in 0..@first { identical(spans[index], was[index]) }
+  claim every index in @first..@first + @inserted.size {
+    identical(spans[index], @inserted[index - @first])
+  }
+
+  claim every index in @first + @inserted.size..spans.size {
+    is_shifted(was[index - @inserted.size + @removed], spans[index], @shift)
+  }
 
   for edit span in spans[@first + @removed..] {
     span.start += @shift
@@ -105,6 +116,14 @@ pub fn Document.replace(
   claim if fails { @bytes() == was.bytes() and @tokens.is_same_as(was.tokens) }
   claim if succeeds {
     @bytes() == was.bytes()[..start] + inserted.bytes + was.bytes()[end..]
+  }
+
+  claim if succeeds { is_change_between(result, was.tokens, @tokens) }
+
+  // No token is left out of the change if the edit reached into its text.
+  claim if succeeds {
+    was.tokens.start_at(result.first) <= start
+      and was.tokens.start_at(result.first + result.removed) >= end
   }
 
   check_range(@content, start, end)
@@ -228,4 +247,30 @@ spec fn is_span_of<Token: Owned, State: Owned>(
     and identical(span.token, tokens.scan_at(index).token)
     and span.start == tokens.start_at(index)
     and span.end == tokens.start_at(index + 1)
+}
+
+spec fn is_shifted<Token: Owned>(was: Span<Token>, now: Span<Token>, shift: Int) -> Bool {
+  identical(now.token, was.token) and now.start == was.start + shift and now.end == was.end + shift
+}
+
+spec fn is_change_between<Token: Owned + Equal, State: Owned>(
+  change: Change<Token>,
+  was: TokenList<Token, State>,
+  now: TokenList<Token, State>,
+) -> Bool {
+  added = change.inserted.size - change.removed
+  later = change.first + change.inserted.size
+  change.first + change.removed <= was.count()
+    and now.count() == was.count() + added
+    and (every index in 0..change.first { now.scan_at(index).token == was.scan_at(index).token })
+    and (every index in 0..=change.first { now.start_at(index) == was.start_at(index) })
+    and (every index in change.first..later {
+      is_span_of(change.inserted[index - change.first], now, index)
+    })
+    and (every index in later..now.count() {
+      now.scan_at(index).token == was.scan_at(index - added).token
+    })
+    and every index in later..=now.count() {
+      now.start_at(index) == was.start_at(index - added) + change.shift
+    }
 }
