@@ -111,3 +111,35 @@ internal fn scan_one<Token: Owned, State: Owned>(
   if cursor.text.size != text.size { panic("a scanner has no way to get another cursor") }
   Scan { token, next_state, size: cursor.marked_end else cursor.position, looked: cursor.looked }
 }
+
+// Whether the scanner, started on this text in this state, does just what `scan` records.
+internal spec fn scans_as<Token: Owned, State: Owned>(
+  text: [u8],
+  state: State,
+  scanner: Scanner<Token, State>,
+  scan: Scan<Token, State>,
+) -> Bool {
+  scan_one(text, state, scanner) returns _ and identical(scan_one(text, state, scanner), scan)
+}
+
+// Whether two texts agree as far as a scan looked. If it looked past the end of one, they're equal.
+internal spec fn look_the_same(a: [u8], b: [u8], looked: Size) -> Bool {
+  a[..min(looked, a.size)] == b[..min(looked, b.size)]
+}
+
+// The cursor is there to make this true of every scanner. That's tested, and not proved.
+internal spec fn depends_only_on_what_it_saw<Token: Owned, State: Owned>(
+  scanner: Scanner<Token, State>,
+) -> Bool {
+  every state: State {
+    every scan: Scan<Token, State> {
+      every text: List<u8> {
+        every other: List<u8> {
+          if scans_as(text, state, scanner, scan) and look_the_same(other, text, scan.looked) {
+            scans_as(other, state, scanner, scan)
+          }
+        }
+      }
+    }
+  }
+}

@@ -1,5 +1,6 @@
 // Laws about several calls. This file is only here for its proofs, and users can't import it.
-import ./relex { Document, Scanner }
+import ./cursor { depends_only_on_what_it_saw }
+import ./relex { Document, Scanner, full_scans_agree, rescan_is_full_scan }
 
 // Applying the reported change to the old tokens gives the new ones.
 pub fn change_gives_new_tokens(
@@ -15,4 +16,30 @@ pub fn change_gives_new_tokens(
   change = document.replace(start, end, inserted, scanner)
   change.apply(edit spans)
   spans == document.spans()
+}
+
+pub data Edit { start: Int, end: Int, inserted: Text }
+
+// After any edits, accepted or refused, the tokens and their positions match a full scan.
+pub fn edits_match_full_scan(
+  text: Str,
+  initial_state: Int,
+  edits: [Edit],
+  scanner: Scanner<Int, Int>,
+) -> Bool {
+  claim if succeeds and depends_only_on_what_it_saw(scanner) { result }
+
+  var document = Document<Int, Int>.new(text, initial_state, scanner)
+  for step in edits {
+    invariant document.initial_state() == initial_state
+    invariant if depends_only_on_what_it_saw(scanner) { document.is_full_scan(scanner) }
+
+    spec was = document
+    _ = document.replace(step.start, step.end, step.inserted, scanner) catch _ { continue }
+    proof rescan_is_full_scan(document, was, scanner)
+  }
+
+  fresh = Document<Int, Int>.new(document.text(), initial_state, scanner)
+  proof full_scans_agree(document, fresh, scanner)
+  document.spans() == fresh.spans() and document.final_state() == fresh.final_state()
 }

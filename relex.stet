@@ -4,11 +4,11 @@
 
 pub module
 
-part rescan, describe
+part rescan, describe, terms
 
-import ./cursor { Scan, scan_one }
+import ./cursor { Scan, depends_only_on_what_it_saw, look_the_same, scan_one, scans_as }
 import ./gap_text { GapText, is_between_characters }
-import ./token_list { TokenList, total_size }
+import ./token_list { TokenList, starts_rise, total_size }
 
 pub type Cursor = cursor.Cursor
 
@@ -86,11 +86,17 @@ pub fn Document.new(
   take initial_state: State,
   scanner: Scanner<Token, State>,
 ) -> Document<Token, State> fails Stalled {
-  claim if succeeds { result.bytes() == text.bytes }
+  claim if succeeds {
+    result.bytes() == text.bytes and result.is_full_scan(scanner)
+  }
+
+  claim if succeeds { identical(result.initial_state(), old initial_state) }
 
   var tokens = TokenList<Token, State>.new(initial_state), position = 0
   while position < text.size {
     invariant tokens.gap() == tokens.count() and position == tokens.text_size() <= text.size
+    invariant identical(tokens.state_at(0), old initial_state)
+    invariant every index in 0..tokens.count() { is_scanned(tokens, index, text.bytes, scanner) }
 
     scan = scan_one(text.bytes[position..], tokens.state(tokens.count()), scanner)
     if scan.size == 0 { fail Stalled { position } }
@@ -112,12 +118,14 @@ pub fn Document.replace(
 ) -> ignorable Change<Token> fails InvalidEdit | Stalled {
   spec was = old self
 
+  claim identical(@initial_state(), was.initial_state())
   claim (fails InvalidEdit) == not is_valid_range(was.bytes(), start, end)
   claim if fails { @bytes() == was.bytes() and @tokens.is_same_as(was.tokens) }
   claim if succeeds {
     @bytes() == was.bytes()[..start] + inserted.bytes + was.bytes()[end..]
   }
 
+  claim if succeeds { @is_rescan_of(was, scanner) }
   claim if succeeds { is_change_between(result, was.tokens, @tokens) }
 
   // No token is left out of the change if the edit reached into its text.
@@ -228,49 +236,4 @@ fn Document.span(self, index: Size) -> Span<Token> {
   scan = @tokens.scan(index)
   start = @tokens.start(index)
   Span { token: scan.token, start, end: start + scan.size }
-}
-
-// The claims above are written in these terms.
-
-spec fn Document.bytes(self) -> [u8] { @content.bytes() }
-
-spec fn is_valid_range(text: [u8], start: Int, end: Int) -> Bool {
-  start <= end and is_between_characters(text, start) and is_between_characters(text, end)
-}
-
-spec fn is_span_of<Token: Owned, State: Owned>(
-  span: Span<Token>,
-  tokens: TokenList<Token, State>,
-  index: Int,
-) -> Bool {
-  0 <= index < tokens.count()
-    and identical(span.token, tokens.scan_at(index).token)
-    and span.start == tokens.start_at(index)
-    and span.end == tokens.start_at(index + 1)
-}
-
-spec fn is_shifted<Token: Owned>(was: Span<Token>, now: Span<Token>, shift: Int) -> Bool {
-  identical(now.token, was.token) and now.start == was.start + shift and now.end == was.end + shift
-}
-
-spec fn is_change_between<Token: Owned + Equal, State: Owned>(
-  change: Change<Token>,
-  was: TokenList<Token, State>,
-  now: TokenList<Token, State>,
-) -> Bool {
-  added = change.inserted.size - change.removed
-  later = change.first + change.inserted.size
-  change.first + change.removed <= was.count()
-    and now.count() == was.count() + added
-    and (every index in 0..change.first { now.scan_at(index).token == was.scan_at(index).token })
-    and (every index in 0..=change.first { now.start_at(index) == was.start_at(index) })
-    and (every index in change.first..later {
-      is_span_of(change.inserted[index - change.first], now, index)
-    })
-    and (every index in later..now.count() {
-      now.scan_at(index).token == was.scan_at(index - added).token
-    })
-    and every index in later..=now.count() {
-      now.start_at(index) == was.start_at(index - added) + change.shift
-    }
 }

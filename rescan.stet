@@ -22,11 +22,17 @@ fn rescan<Token: Owned, State: Owned + Equal>(
       and every scan in result.scans { 0 < scan.size <= scan.looked }
   }
 
+  claim if succeeds { are_scanned(result.scans, tokens, text, scanner) }
+  claim if succeeds and result.kept_from < tokens.count() {
+    tokens.state_at(result.kept_from) == state_after(result.scans, result.scans.size, tokens)
+  }
+
   var scans = List<Scan<Token, State>>(), remaining = text.size, kept_from = tokens.gap()
   while remaining > 0 {
     invariant tokens.gap() <= kept_from <= tokens.count()
     invariant remaining >= 0 and total_size(scans, scans.size) + remaining == text.size
     invariant every scan in scans { 0 < scan.size <= scan.looked }
+    invariant are_scanned(scans, tokens, text, scanner)
 
     state: read State = if scans.last() is some(last) {
       last.next_state
@@ -52,4 +58,32 @@ fn rescan<Token: Owned, State: Owned + Equal>(
   }
 
   Rescan { scans, kept_from: tokens.count() }
+}
+
+// The state after the first `count` new scans.
+spec fn state_after<Token: Owned, State: Owned>(
+  scans: [Scan<Token, State>],
+  count: Int,
+  tokens: TokenList<Token, State>,
+) -> State {
+  require 0 <= count <= scans.size
+
+  if count == 0 { tokens.state_at(tokens.gap()) } else { scans[count - 1].next_state }
+}
+
+spec fn are_scanned<Token: Owned, State: Owned>(
+  scans: [Scan<Token, State>],
+  tokens: TokenList<Token, State>,
+  text: [u8],
+  scanner: Scanner<Token, State>,
+) -> Bool {
+  every index, scan in scans {
+    0 <= total_size(scans, index) <= text.size
+      and scans_as(
+        text[total_size(scans, index)..],
+        state_after(scans, index, tokens),
+        scanner,
+        scan,
+      )
+  }
 }

@@ -252,3 +252,10 @@ spec fn size_of_last<Token: Owned, State: Owned>(after: [After<Token, State>], c
 
   if count == 0 { 0 } else { after[count - 1].remaining }
 }
+
+// Tokens' starts only rise, so each lies within the text.
+internal proof fn starts_rise<Token: Owned, State: Owned>(tokens: TokenList<Token, State>) {
+  claim every index in 0..=tokens.count() {
+    every earlier in 0..index { tokens.start_at(earlier) < tokens.start_at(index) }
+  }
+}

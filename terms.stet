@@ -1,0 +1,149 @@
+// The terms that Document's claims are written in, and the lemmas about them.
+
+part of relex
+
+spec fn Document.bytes(self) -> [u8] { @content.bytes() }
+
+internal spec fn Document.initial_state(self) -> State { @tokens.state_at(0) }
+
+spec fn is_valid_range(text: [u8], start: Int, end: Int) -> Bool {
+  start <= end and is_between_characters(text, start) and is_between_characters(text, end)
+}
+
+spec fn is_span_of<Token: Owned, State: Owned>(
+  span: Span<Token>,
+  tokens: TokenList<Token, State>,
+  index: Int,
+) -> Bool {
+  0 <= index < tokens.count()
+    and identical(span.token, tokens.scan_at(index).token)
+    and span.start == tokens.start_at(index)
+    and span.end == tokens.start_at(index + 1)
+}
+
+spec fn is_shifted<Token: Owned>(was: Span<Token>, now: Span<Token>, shift: Int) -> Bool {
+  identical(now.token, was.token) and now.start == was.start + shift and now.end == was.end + shift
+}
+
+spec fn is_change_between<Token: Owned + Equal, State: Owned>(
+  change: Change<Token>,
+  was: TokenList<Token, State>,
+  now: TokenList<Token, State>,
+) -> Bool {
+  added = change.inserted.size - change.removed
+  later = change.first + change.inserted.size
+  change.first + change.removed <= was.count()
+    and now.count() == was.count() + added
+    and (every index in 0..change.first { now.scan_at(index).token == was.scan_at(index).token })
+    and (every index in 0..=change.first { now.start_at(index) == was.start_at(index) })
+    and (every index in change.first..later {
+      is_span_of(change.inserted[index - change.first], now, index)
+    })
+    and (every index in later..now.count() {
+      now.scan_at(index).token == was.scan_at(index - added).token
+    })
+    and every index in later..=now.count() {
+      now.start_at(index) == was.start_at(index - added) + change.shift
+    }
+}
+
+// Whether a token is what the scanner returns at its start, in the state that the last one left.
+spec fn is_scanned<Token: Owned, State: Owned>(
+  tokens: TokenList<Token, State>,
+  index: Int,
+  text: [u8],
+  scanner: Scanner<Token, State>,
+) -> Bool {
+  0 <= index < tokens.count()
+    and 0 <= tokens.start_at(index) <= text.size
+    and scans_as(
+      text[tokens.start_at(index)..],
+      tokens.state_at(index),
+      scanner,
+      tokens.scan_at(index),
+    )
+}
+
+internal spec fn Document.is_full_scan(self, scanner: Scanner<Token, State>) -> Bool {
+  every index in 0..@token_count() { is_scanned(@tokens, index, @bytes(), scanner) }
+}
+
+// Whether each token is an old one that would see nothing different, or comes from the scanner.
+internal spec fn Document.is_rescan_of(
+  self,
+  was: Document<Token, State>,
+  scanner: Scanner<Token, State>,
+) -> Bool {
+  every index in 0..@token_count() {
+    @has_carried_over(index, was, index)
+      or @has_carried_over(index, was, index - @token_count() + was.token_count())
+      or is_scanned(@tokens, index, @bytes(), scanner)
+  }
+}
+
+// Whether a token is the old one at `old_index`, in an equal state and with the same text in view.
+spec fn Document.has_carried_over(
+  self,
+  index: Int,
+  was: Document<Token, State>,
+  old_index: Int,
+) -> Bool {
+  if not (0 <= index < @token_count() and 0 <= old_index < was.token_count()) { return false }
+  scan = @tokens.scan_at(index)
+  start = @tokens.start_at(index)
+  old_start = was.tokens.start_at(old_index)
+  identical(scan, was.tokens.scan_at(old_index))
+    and @tokens.state_at(index) == was.tokens.state_at(old_index)
+    and 0 <= start <= @bytes().size
+    and 0 <= old_start <= was.bytes().size
+    and look_the_same(@bytes()[start..], was.bytes()[old_start..], scan.looked)
+}
+
+internal proof fn rescan_is_full_scan<Token: Owned + Copy + Equal, State: Owned + Copy + Equal>(
+  now: Document<Token, State>,
+  was: Document<Token, State>,
+  scanner: Scanner<Token, State>,
+) {
+  require now.is_rescan_of(was, scanner)
+  claim if depends_only_on_what_it_saw(scanner) and was.is_full_scan(scanner) {
+    now.is_full_scan(scanner)
+  }
+}
+
+internal proof fn full_scans_agree<Token: Owned + Copy + Equal, State: Owned + Copy + Equal>(
+  a: Document<Token, State>,
+  b: Document<Token, State>,
+  scanner: Scanner<Token, State>,
+) {
+  require a.bytes() == b.bytes() and identical(a.initial_state(), b.initial_state())
+  claim if a.is_full_scan(scanner) and b.is_full_scan(scanner) { a.tokens.is_same_as(b.tokens) }
+
+  if a.is_full_scan(scanner) and b.is_full_scan(scanner) {
+    first_tokens_agree(a, b, scanner, min(a.token_count(), b.token_count()))
+    starts_rise(a.tokens)
+    starts_rise(b.tokens)
+    prove a.token_count() == b.token_count()
+  }
+}
+
+proof fn first_tokens_agree<Token: Owned + Copy + Equal, State: Owned + Copy + Equal>(
+  a: Document<Token, State>,
+  b: Document<Token, State>,
+  scanner: Scanner<Token, State>,
+  count: Int,
+) {
+  require a.bytes() == b.bytes() and identical(a.initial_state(), b.initial_state())
+  require a.is_full_scan(scanner) and b.is_full_scan(scanner)
+  require 0 <= count <= min(a.token_count(), b.token_count())
+  decreases count
+  claim every index in 0..count { identical(a.tokens.scan_at(index), b.tokens.scan_at(index)) }
+  claim every index in 0..=count { a.tokens.start_at(index) == b.tokens.start_at(index) }
+
+  if count > 0 {
+    first_tokens_agree(a, b, scanner, count - 1)
+    prove identical(a.tokens.state_at(count - 1), b.tokens.state_at(count - 1))
+    prove is_scanned(a.tokens, count - 1, a.bytes(), scanner)
+    prove is_scanned(b.tokens, count - 1, b.bytes(), scanner)
+    prove identical(a.tokens.scan_at(count - 1), b.tokens.scan_at(count - 1))
+  }
+}
