@@ -27,12 +27,24 @@ fn rescan<Token: Owned, State: Owned + Equal>(
     tokens.state_at(result.kept_from) == state_after(result.scans, result.scans.size, tokens)
   }
 
+  // It makes no scan from a place where it could have stopped.
+  claim if succeeds {
+    every done in 0..result.scans.size {
+      not could_rejoin(result.scans, done, tokens, text.size, untouched)
+    }
+  }
+
+  proof starts_rise(tokens)
   var scans = List<Scan<Token, State>>(), remaining = text.size, kept_from = tokens.gap()
   while remaining > 0 {
     invariant tokens.gap() <= kept_from <= tokens.count()
     invariant remaining >= 0 and total_size(scans, scans.size) + remaining == text.size
     invariant every scan in scans { 0 < scan.size <= scan.looked }
     invariant are_scanned(scans, tokens, text, scanner)
+    invariant every index in tokens.gap()..kept_from { tokens.remaining_at(index) > remaining }
+    invariant every done in 0..scans.size {
+      not could_rejoin(scans, done, tokens, text.size, untouched)
+    }
 
     state: read State = if scans.last() is some(last) {
       last.next_state
@@ -41,7 +53,13 @@ fn rescan<Token: Owned, State: Owned + Equal>(
     }
 
     if remaining <= untouched {
-      while tokens.remaining(kept_from) > remaining { kept_from += 1 }
+      while tokens.remaining(kept_from) > remaining {
+        invariant tokens.gap() <= kept_from <= tokens.count()
+        invariant every index in tokens.gap()..kept_from { tokens.remaining_at(index) > remaining }
+
+        kept_from += 1
+      }
+
       if tokens.remaining(kept_from) == remaining and tokens.state(kept_from) == state {
         return Rescan { scans, kept_from }
       }
@@ -85,5 +103,22 @@ spec fn are_scanned<Token: Owned, State: Owned>(
         scanner,
         scan,
       )
+  }
+}
+
+// Whether the first `count` new scans end at an old boundary beyond the edit, in an equal state.
+spec fn could_rejoin<Token: Owned, State: Owned + Equal>(
+  scans: [Scan<Token, State>],
+  count: Int,
+  tokens: TokenList<Token, State>,
+  text_size: Int,
+  untouched: Int,
+) -> Bool {
+  require 0 <= count <= scans.size
+
+  remaining = text_size - total_size(scans, count)
+  remaining <= untouched and any index in tokens.gap()..=tokens.count() {
+    tokens.remaining_at(index) == remaining
+      and tokens.state_at(index) == state_after(scans, count, tokens)
   }
 }
