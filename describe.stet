@@ -51,15 +51,6 @@ fn describe_change<Token: Owned + Copy + Equal, State: Owned>(
   while leading < pairs
       and tokens.start(gap + leading + 1) <= edit_start
       and is_same_token(tokens.scan(gap + leading), scans[leading]) {
-    invariant 0 <= leading <= pairs and tokens.start_at(gap + leading) <= edit_start
-    invariant every index in gap..gap + leading {
-      tokens.scan_at(index).token == scans[index - gap].token
-    }
-
-    invariant every index in gap..=gap + leading {
-      tokens.start_at(index) == base + total_size(scans, index - gap)
-    }
-
     leading += 1
   }
 
@@ -67,17 +58,6 @@ fn describe_change<Token: Owned + Copy + Equal, State: Owned>(
   while leading + trailing < pairs
       and tokens.remaining(kept_from - 1 - trailing) <= untouched
       and is_same_token(tokens.scan(kept_from - 1 - trailing), scans[scans.size - 1 - trailing]) {
-    invariant 0 <= trailing <= pairs - leading
-      and tokens.remaining_at(kept_from - trailing) <= untouched
-    invariant every index in kept_from - trailing..kept_from {
-      tokens.scan_at(index).token == scans[index - kept_from + scans.size].token
-    }
-
-    invariant every index in kept_from - trailing..=kept_from {
-      tokens.start_at(kept_from) - tokens.start_at(index)
-        == total_size(scans, scans.size) - total_size(scans, index - kept_from + scans.size)
-    }
-
     trailing += 1
   }
 
@@ -102,10 +82,7 @@ fn lay_out<Token: Owned + Copy, State: Owned>(
   claim every index, span in result { is_laid_out(span, scans, index, start) }
 
   var spans = List<Span<Token>>(), position = start
-  for done, scan in scans {
-    invariant spans.size == done and position == start + total_size(scans, done)
-    invariant every index, span in spans { is_laid_out(span, scans, index, start) }
-
+  for scan in scans {
     spans.push(Span { token: scan.token, start: position, end: position + scan.size })
     position += scan.size
   }

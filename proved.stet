@@ -31,7 +31,6 @@ pub fn edits_match_full_scan(
 
   var document = Document<Int, Int>.new(text, initial_state, scanner)
   for step in edits {
-    invariant document.initial_state() == initial_state
     invariant if depends_only_on_what_it_saw(scanner) { document.is_full_scan(scanner) }
 
     spec was = document

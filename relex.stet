@@ -95,7 +95,8 @@ pub fn Document.new(
   var tokens = TokenList<Token, State>.new(initial_state), position = 0
   while position < text.size {
     invariant tokens.gap() == tokens.count() and position == tokens.text_size() <= text.size
-    invariant identical(tokens.state_at(0), old initial_state)
+
+    // The tokens so far are the start of a full scan.
     invariant every index in 0..tokens.count() { is_scanned(tokens, index, text.bytes, scanner) }
 
     scan = scan_one(text.bytes[position..], tokens.state(tokens.count()), scanner)

@@ -39,12 +39,7 @@ fn rescan<Token: Owned, State: Owned + Equal>(
   while remaining > 0 {
     invariant tokens.gap() <= kept_from <= tokens.count()
     invariant remaining >= 0 and total_size(scans, scans.size) + remaining == text.size
-    invariant every scan in scans { 0 < scan.size <= scan.looked }
     invariant are_scanned(scans, tokens, text, scanner)
-    invariant every index in tokens.gap()..kept_from { tokens.remaining_at(index) > remaining }
-    invariant every done in 0..scans.size {
-      not could_rejoin(scans, done, tokens, text.size, untouched)
-    }
 
     state: read State = if scans.last() is some(last) {
       last.next_state
@@ -54,7 +49,6 @@ fn rescan<Token: Owned, State: Owned + Equal>(
 
     if remaining <= untouched {
       while tokens.remaining(kept_from) > remaining {
-        invariant tokens.gap() <= kept_from <= tokens.count()
         invariant every index in tokens.gap()..kept_from { tokens.remaining_at(index) > remaining }
 
         kept_from += 1

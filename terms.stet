@@ -139,11 +139,5 @@ proof fn first_tokens_agree<Token: Owned + Copy + Equal, State: Owned + Copy + E
   claim every index in 0..count { identical(a.tokens.scan_at(index), b.tokens.scan_at(index)) }
   claim every index in 0..=count { a.tokens.start_at(index) == b.tokens.start_at(index) }
 
-  if count > 0 {
-    first_tokens_agree(a, b, scanner, count - 1)
-    prove identical(a.tokens.state_at(count - 1), b.tokens.state_at(count - 1))
-    prove is_scanned(a.tokens, count - 1, a.bytes(), scanner)
-    prove is_scanned(b.tokens, count - 1, b.bytes(), scanner)
-    prove identical(a.tokens.scan_at(count - 1), b.tokens.scan_at(count - 1))
-  }
+  if count > 0 { first_tokens_agree(a, b, scanner, count - 1) }
 }

@@ -96,16 +96,9 @@ internal fn TokenList.seek_first_affected(edit self, position: Size) {
   claim every index in 0..@gap() { @looked_to(index) <= position }
   claim @gap() == @count() or @looked_to(@gap()) > position
 
-  while @reach() > position {
-    invariant @is_same_as(old self)
-
-    @move_gap_back()
-  }
+  while @reach() > position { @move_gap_back() }
 
   while @after.last() is some(next) and @gap_position() + next.scan.looked <= position {
-    invariant @is_same_as(old self)
-    invariant every index in 0..@gap() { @looked_to(index) <= position }
-
     @move_gap_forward()
   }
 }
@@ -149,10 +142,6 @@ internal fn TokenList.replace(edit self, end: Size, take scans: List<Scan<Token,
   @after.truncate(@count() - end)
   for done, scan in take scans {
     invariant @before.size == gap + done and identical(@before[..gap], was.before)
-    invariant every index in gap..@gap() { identical(@before[index].scan, fresh[index - gap]) }
-    invariant every index in gap..=@gap() {
-      end_of(@before, index) == end_of(was.before, gap) + total_size(fresh, index - gap)
-    }
 
     @push(scan)
   }
