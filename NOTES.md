@@ -11,3 +11,9 @@
 4. My text is exactly what my edits made it, and every byte of it is in exactly one token.
 5. My scanner can't learn anything about the text, even where it ends, without that being recorded.
 6. My scanner is rerun only from the earliest token that looked at the edit, and only as far as the first old boundary beyond the edit that it reaches in an equal state.
+
+## Other rules
+- The position in a `Stalled` from `replace` is in the text as it would have been after the edit.
+- A range that's invalid in several ways is reported as reversed first, then as outside the text.
+- An edit that leaves the text as it was is still an edit, and reports any token that it reaches into.
+- An edit's ends have to be between characters, but may split a CR LF or a grapheme.
