@@ -1,8 +1,9 @@
-// Compares a Document with a model that scans a plain list of characters from the start after every
-// edit. The scanner is made up from a seed, so that no test depends on one language's habits.
+// Compares a Document with a model that scans a plain text from the start after every edit.
+// The scanner is made up from a seed, so that no test depends on one language's habits.
 import random
 import relex { Change, Cursor, Document, InvalidEdit, Span, Stalled }
 import splitmix
+import ./calls { Call, PlainCursor, make_call, sample_calls }
 
 // `edit_number` says when a token was scanned. `==` ignores it, so the package can't see it.
 type Token { kind: Int, edit_number: Int }
@@ -14,8 +15,11 @@ Token is Equal {
 // A token is up to `size` characters, and is decided by reading up to `window` of them.
 type Rule { size: Int, window: Int }
 
+// A scanner either peeks at a window of characters, or makes any of the cursor's calls.
+type Style = window | any_calls
+
 // Few kinds and states make it likely that old and new tokens agree by chance.
-type Language { seed: u64, state_count: Int, can_stall: Bool }
+type Language { seed: u64, style: Style, state_count: Int, can_stall: Bool }
 
 fn Language.choose(self, choices: Int, facts: Str) -> Int {
   var hash = @seed
@@ -35,7 +39,31 @@ fn Language.decide(self, state: Int, seen: Str) -> (Int, Int)? {
   (@choose(2, "kind {seen}"), @choose(@state_count, "next {state} {seen}"))
 }
 
+// Makes a few calls, each chosen by the answers so far, and returns a kind and the next state.
+fn Language.make_calls(self, state: Int, ask: fn(Call) -> Text) -> (Int, Int) {
+  var heard = "", marked: Text? = none
+  for _ in 0..1 + @choose(5, "calls {state}") {
+    call = sample_calls[@choose(sample_calls.size, "call {state} {heard}")]
+    heard.add("{ask(call)},")
+    if call is :mark_end { marked = ask(:consumed) }
+  }
+
+  // A token that would be empty is given a character, unless the scanner means to stall.
+  is_empty = (marked else ask(:consumed)).is_empty()
+  if is_empty and not (@can_stall and @choose(20, "stall {state} {heard}") == 0) {
+    heard.add(ask(:next))
+    _ = ask(:mark_end)
+  }
+
+  (@choose(2, "kind {heard}"), @choose(@state_count, "next {state} {heard}"))
+}
+
 fn Language.scan(self, edit_number: Int, state: Int, edit cursor: Cursor) -> (Token, Int) {
+  if @style is :any_calls {
+    (kind, next_state) = @make_calls(state, call => make_call(edit cursor, call))
+    return (Token { kind, edit_number }, next_state)
+  }
+
   rule = @rule(state, cursor.peek() else panic("a scanner isn't called at the end"))
   var seen = ""
   for ahead in 0..rule.window {
@@ -52,17 +80,31 @@ fn Language.scan(self, edit_number: Int, state: Int, edit cursor: Cursor) -> (To
 type ModelToken { span: Span<Token>, state: Int, looked_to: Int }
 type Model { text: Text, tokens: List<ModelToken>, final_state: Int }
 
+type ModelScan { kind: Int, next_state: Int, size: Int, looked: Int }
+
+// Works out the token that `text` starts with, without a real cursor. It's none for a stall.
+fn Language.model_scan(self, state: Int, text: Str) -> ModelScan? {
+  if @style is :any_calls {
+    var cursor = PlainCursor.new(text)
+    (kind, next_state) = @make_calls(state, call => cursor.make_call(call))
+    if cursor.token_size() == 0 { return none }
+    return ModelScan { kind, next_state, size: cursor.token_size(), looked: cursor.looked }
+  }
+
+  rule = @rule(state, text.first_chars(1).char_list()[0])
+  with_end = text + "$"
+  seen = with_end.first_chars(rule.window)
+  (kind, next_state) = try @decide(state, seen)
+  ModelScan { kind, next_state, size: text.first_chars(rule.size).size, looked: seen.size }
+}
+
 fn full_scan(language: Language, text: Str) -> Model {
-  chars = text.char_list() + ['$']
-  var tokens = List<ModelToken>(), state = 0, index = 0, start = 0
+  var tokens = List<ModelToken>(), state = 0, start = 0
   while start < text.size {
-    rule = language.rule(state, chars[index])
-    seen = Text.from_chars(chars[index..].first_items(rule.window))
-    (kind, next_state) = language.decide(state, seen) else fail Stalled { position: start }
-    end = start + text[start..].first_chars(rule.size).size
-    span = Span { token: Token { kind, edit_number: 0 }, start, end }
-    tokens.push(ModelToken { span, state, looked_to: start + seen.size })
-    (state, index, start) = (next_state, index + rule.size, end)
+    scan = language.model_scan(state, text[start..]) else fail Stalled { position: start }
+    span = Span { token: Token { kind: scan.kind, edit_number: 0 }, start, end: start + scan.size }
+    tokens.push(ModelToken { span, state, looked_to: start + scan.looked })
+    (state, start) = (scan.next_state, span.end)
   }
 
   Model { text, tokens, final_state: state }
@@ -160,13 +202,16 @@ fn check_contents(document: Document<Token, Int>, model: Model) {
 
 fn random_text(edit rng: random.Rng, max_chars: Int) -> Text {
   var text = ""
-  for _ in 0..rng.below(max_chars + 1) { text.add(["a", "a", "b", "b", "é", "🙂"][rng.below(6)]) }
+  for _ in 0..rng.below(max_chars + 1) {
+    text.add(["a", "a", "b", "b", "é", "è", "🙂"][rng.below(7)])
+  }
+
   text
 }
 
 test "any edits with any scanner agree with a full scan" (seed: u64, can_stall: Bool) {
   var rng = random.new(seed)
-  language = Language { seed, state_count: 1 + rng.below(3), can_stall }
+  language = Language { seed, style: each(Style.all), state_count: 1 + rng.below(3), can_stall }
   var document = open(language, ""), model = full_scan(language, "")
   for edit_number in 1..=60 {
     // A few of these are reversed or outside the text, and many split a character.
@@ -180,7 +225,7 @@ test "any edits with any scanner agree with a full scan" (seed: u64, can_stall: 
 
 test "every small edit of a new document agrees with a full scan" (seed: u64) {
   var rng = random.new(seed)
-  language = Language { seed, state_count: 2, can_stall: false }
+  language = Language { seed, style: each(Style.all), state_count: 2, can_stall: false }
   original = full_scan(language, random_text(edit rng, 7))
   opened = open(language, original.text)
   check_contents(opened, original)
