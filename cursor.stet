@@ -14,19 +14,49 @@ pub unique type Cursor {
   claim (@marked_end else 0) <= @position <= @text.size
   claim @position <= @looked <= @text.size + 1
 
+  // No call takes back what was recorded, or goes backwards.
+  claim every method {
+    @text == old @text and @looked >= old @looked and @position >= old @position
+  }
+
+  claim every method except [next, eat, eat_while] { @position == old @position }
+  claim every method except [mark_end] { @marked_end == old @marked_end }
+
 // Returns whether the text has ended. A scanner is never called at the end, so this starts false.
-pub fn Cursor.is_at_end(edit self) -> Bool { @byte_at(@position) is none }
+pub fn Cursor.is_at_end(edit self) -> Bool {
+  claim result == (@position == @text.size)
+  claim @looked == max(old @looked, @position + 1)
+
+  @byte_at(@position) is none
+}
 
 // Returns the next character without consuming it, or none at the end of the text. `peek(1)` is the
 // one after that, and so on. It has to step over those between, so to look far, use `mark_end`.
 pub fn Cursor.peek(edit self, ahead: Size = 0) -> Char? {
+  spec target = skip_chars(old @text, old @position, ahead)
+
+  claim result == char_in(@text, target) and (result is none) == (target == @text.size)
+  claim @looked == max(old @looked, char_end(@text, target))
+
   var offset = @position
-  for _ in 0..ahead { offset += (try @char_at(offset)).1 }
+  for done in 0..ahead {
+    invariant offset <= @text.size and skip_chars(@text, offset, ahead - done) == target
+    invariant old @looked <= @looked <= max(old @looked, offset)
+
+    offset += (try @char_at(offset)).1
+  }
+
   (try @char_at(offset)).0
 }
 
 // Consumes and returns the next character, or returns none at the end of the text.
 pub fn Cursor.next(edit self) -> ignorable Char? {
+  spec start = old @position
+
+  claim result == char_in(@text, start) and (result is none) == (start == @text.size)
+  claim @position == skip_chars(@text, start, 1)
+  claim @looked == max(old @looked, char_end(@text, start))
+
   (char, size) = try @char_at(@position)
   @position += size
   char
@@ -36,8 +66,11 @@ pub fn Cursor.next(edit self) -> ignorable Char? {
 pub fn Cursor.is_at(edit self, expected: Str) -> Bool {
   claim result == expected.bytes.is_prefix_of(@text[@position..])
   claim @position == old @position and if result { @looked >= @position + expected.size }
+  claim @looked == max(old @looked, compared_to(@text, @position, expected.bytes))
 
   for index, byte in expected.bytes {
+    invariant @looked == max(old @looked, @position + index)
+
     if @byte_at(@position + index) != byte { return false }
   }
 
@@ -46,6 +79,12 @@ pub fn Cursor.is_at(edit self, expected: Str) -> Bool {
 
 // Consumes `expected` if it comes next, and returns whether it did.
 pub fn Cursor.eat(edit self, expected: Str) -> ignorable Bool {
+  spec start = old @position
+
+  claim result == expected.bytes.is_prefix_of(@text[start..])
+  claim @position == if result { start + expected.size } else { start }
+  claim @looked == max(old @looked, compared_to(@text, start, expected.bytes))
+
   if not @is_at(expected) { return false }
   @position += expected.size
   true
@@ -53,19 +92,40 @@ pub fn Cursor.eat(edit self, expected: Str) -> ignorable Bool {
 
 // Consumes characters for as long as they pass a test, and returns whether there were any.
 pub fn Cursor.eat_while(edit self, accepts: fn(Char) -> Bool) -> ignorable Bool {
+  claim result == (@position > old @position)
+  claim @looked == max(old @looked, char_end(@text, @position))
+
+  // It stops at the first character that fails the test, or else at the end of the text.
+  claim every offset in old @position..@position {
+    if char_in(@text, offset) is some(char) { accepts(char) }
+  }
+
+  claim @position == @text.size or (char_in(@text, @position) is some(char) and not accepts(char))
+
   start = @position
-  while @char_at(@position) is some((char, size)) and accepts(char) { @position += size }
+  while @char_at(@position) is some((char, size)) and accepts(char) {
+    invariant @looked <= max(old @looked, @position)
+
+    @position += size
+  }
+
   @position > start
 }
 
 // Returns all that this call of the scanner has consumed so far.
 pub fn Cursor.consumed(self) -> Str {
+  claim result.bytes == @text[..@position]
+
   @text[..@position].utf8() else panic("a cursor only consumes whole characters")
 }
 
 // Ends the token here, unless it's marked again later. What's consumed after the last mark is only
 // lookahead, and is left for the next token. With no mark, the token is all that was consumed.
-pub fn Cursor.mark_end(edit self) { @marked_end = @position }
+pub fn Cursor.mark_end(edit self) {
+  claim @marked_end == @position and @looked == old @looked
+
+  @marked_end = @position
+}
 
 fn Cursor.byte_at(edit self, offset: Size) -> u8? {
   proved require offset <= @text.size
@@ -77,12 +137,49 @@ fn Cursor.byte_at(edit self, offset: Size) -> u8? {
 // Returns a character, and its size in bytes.
 inline fn Cursor.char_at(edit self, offset: Size) -> (Char, Size)? {
   proved require offset <= @text.size
+  claim (result is none) == (offset == @text.size)
+  claim if result is some((char, size)) {
+    char_in(@text, offset) == char and offset + size == char_end(@text, offset) <= @text.size
+  }
+
+  claim @looked == max(old @looked, char_end(@text, offset))
 
   first = try @byte_at(offset)
   if first < 0x80 { return (Char(first), 1) }
   (char, size) = @text.decode_char(offset) else panic("a cursor's text is UTF-8")
   @looked = max(@looked, offset + size)
   (char, size)
+}
+
+// The character that starts at an offset. It's none inside a character, or outside the text.
+internal spec fn char_in(text: [u8], offset: Int) -> Char? {
+  if 0 <= offset < text.size and utf8_whole(text, offset) {
+    Char.of(u32(utf8_point(text, offset)))
+  } else {
+    none
+  }
+}
+
+// Where the character at an offset ends. The end of the text counts as a character of one byte.
+internal spec fn char_end(text: [u8], offset: Int) -> Int {
+  offset + if 0 <= offset < text.size { utf8_width(text[offset]) } else { 1 }
+}
+
+// The offset that's `count` characters further on, or the end of the text if that comes first.
+internal spec fn skip_chars(text: [u8], offset: Int, count: Int) -> Int {
+  decreases count
+
+  if count <= 0 or offset >= text.size { return offset }
+  skip_chars(text, char_end(text, offset), count - 1)
+}
+
+// How far a comparison has to look: to the first difference, or else to the end of `expected`.
+internal spec fn compared_to(text: [u8], offset: Int, expected: [u8]) -> Int {
+  for index, byte in expected {
+    if text.get(offset + index) != byte { return offset + index + 1 }
+  }
+
+  offset + expected.size
 }
 
 // Reads one token, and returns it with the state that the next token starts in.
