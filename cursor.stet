@@ -224,6 +224,21 @@ internal spec fn look_the_same(a: [u8], b: [u8], looked: Size) -> Bool {
   a[..min(looked, a.size)] == b[..min(looked, b.size)]
 }
 
+// Whether the scanner can give no answer but `scan`, on any text that agrees with this one as far
+// as that scan looked.
+internal spec fn is_only_answer<Token: Owned, State: Owned>(
+  text: [u8],
+  state: State,
+  scanner: Scanner<Token, State>,
+  scan: Scan<Token, State>,
+) -> Bool {
+  every other: List<u8> {
+    if look_the_same(other, text, scan.looked) and scan_one(other, state, scanner) returns again {
+      identical(again, scan)
+    }
+  }
+}
+
 // The cursor is there to make this true of every scanner. That's tested, and not proved.
 internal spec fn depends_only_on_what_it_saw<Token: Owned, State: Owned>(
   scanner: Scanner<Token, State>,
@@ -231,11 +246,7 @@ internal spec fn depends_only_on_what_it_saw<Token: Owned, State: Owned>(
   every state: State {
     every scan: Scan<Token, State> {
       every text: List<u8> {
-        every other: List<u8> {
-          if scans_as(text, state, scanner, scan) and look_the_same(other, text, scan.looked) {
-            scans_as(other, state, scanner, scan)
-          }
-        }
+        if scans_as(text, state, scanner, scan) { is_only_answer(text, state, scanner, scan) }
       }
     }
   }

@@ -1,6 +1,6 @@
 // Laws about several calls. This file is only here for its proofs, and users can't import it.
 import ./cursor { depends_only_on_what_it_saw }
-import ./relex { Document, Scanner, full_scans_agree, rescan_is_full_scan }
+import ./relex { Document, Scanner, agrees_with_full_scan, rescan_is_up_to_date }
 
 // Applying the reported change to the old tokens gives the new ones.
 pub fn change_gives_new_tokens(
@@ -31,14 +31,14 @@ pub fn edits_match_full_scan(
 
   var document = Document<Int, Int>.new(text, initial_state, scanner)
   for step in edits {
-    invariant if depends_only_on_what_it_saw(scanner) { document.is_full_scan(scanner) }
+    invariant if depends_only_on_what_it_saw(scanner) { document.is_up_to_date(scanner) }
 
     spec was = document
     _ = document.replace(step.start, step.end, step.inserted, scanner) catch _ { continue }
-    proof rescan_is_full_scan(document, was, scanner)
+    proof rescan_is_up_to_date(document, was, scanner)
   }
 
   fresh = Document<Int, Int>.new(document.text(), initial_state, scanner)
-  proof full_scans_agree(document, fresh, scanner)
+  proof agrees_with_full_scan(document, fresh, scanner)
   document.spans() == fresh.spans() and document.final_state() == fresh.final_state()
 }

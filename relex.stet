@@ -6,7 +6,9 @@ pub module
 
 part rescan, describe, terms
 
-import ./cursor { Scan, depends_only_on_what_it_saw, look_the_same, scan_one, scans_as }
+import ./cursor {
+  Scan, depends_only_on_what_it_saw, is_only_answer, look_the_same, scan_one, scans_as,
+}
 import ./gap_text { GapText, is_between_characters }
 import ./token_list { TokenList, starts_rise, total_size }
 

@@ -68,6 +68,29 @@ internal spec fn Document.is_full_scan(self, scanner: Scanner<Token, State>) -> 
   every index in 0..@token_count() { is_scanned(@tokens, index, @bytes(), scanner) }
 }
 
+// Whether a token is the only one that the scanner could return at its start. Unlike `is_scanned`,
+// it doesn't say that the scanner would return there, so keeping an old token needs no proof of
+// that.
+spec fn is_current<Token: Owned, State: Owned>(
+  tokens: TokenList<Token, State>,
+  index: Int,
+  text: [u8],
+  scanner: Scanner<Token, State>,
+) -> Bool {
+  0 <= index < tokens.count()
+    and 0 <= tokens.start_at(index) <= text.size
+    and is_only_answer(
+      text[tokens.start_at(index)..],
+      tokens.state_at(index),
+      scanner,
+      tokens.scan_at(index),
+    )
+}
+
+internal spec fn Document.is_up_to_date(self, scanner: Scanner<Token, State>) -> Bool {
+  every index in 0..@token_count() { is_current(@tokens, index, @bytes(), scanner) }
+}
+
 // Whether each token is an old one that would see nothing different, or comes from the scanner.
 internal spec fn Document.is_rescan_of(
   self,
@@ -99,26 +122,26 @@ spec fn Document.has_carried_over(
     and look_the_same(@bytes()[start..], was.bytes()[old_start..], scan.looked)
 }
 
-internal proof fn rescan_is_full_scan<Token: Owned + Copy + Equal, State: Owned + Copy + Equal>(
+internal proof fn rescan_is_up_to_date<Token: Owned + Copy + Equal, State: Owned + Copy + Equal>(
   now: Document<Token, State>,
   was: Document<Token, State>,
   scanner: Scanner<Token, State>,
 ) {
   require now.is_rescan_of(was, scanner)
-  claim if depends_only_on_what_it_saw(scanner) and was.is_full_scan(scanner) {
-    now.is_full_scan(scanner)
+  claim if depends_only_on_what_it_saw(scanner) and was.is_up_to_date(scanner) {
+    now.is_up_to_date(scanner)
   }
 }
 
-internal proof fn full_scans_agree<Token: Owned + Copy + Equal, State: Owned + Copy + Equal>(
+internal proof fn agrees_with_full_scan<Token: Owned + Copy + Equal, State: Owned + Copy + Equal>(
   a: Document<Token, State>,
   b: Document<Token, State>,
   scanner: Scanner<Token, State>,
 ) {
   require a.bytes() == b.bytes() and identical(a.initial_state(), b.initial_state())
-  claim if a.is_full_scan(scanner) and b.is_full_scan(scanner) { a.tokens.is_same_as(b.tokens) }
+  claim if a.is_up_to_date(scanner) and b.is_full_scan(scanner) { a.tokens.is_same_as(b.tokens) }
 
-  if a.is_full_scan(scanner) and b.is_full_scan(scanner) {
+  if a.is_up_to_date(scanner) and b.is_full_scan(scanner) {
     first_tokens_agree(a, b, scanner, min(a.token_count(), b.token_count()))
     starts_rise(a.tokens)
     starts_rise(b.tokens)
@@ -133,7 +156,7 @@ proof fn first_tokens_agree<Token: Owned + Copy + Equal, State: Owned + Copy + E
   count: Int,
 ) {
   require a.bytes() == b.bytes() and identical(a.initial_state(), b.initial_state())
-  require a.is_full_scan(scanner) and b.is_full_scan(scanner)
+  require a.is_up_to_date(scanner) and b.is_full_scan(scanner)
   require 0 <= count <= min(a.token_count(), b.token_count())
   decreases count
   claim every index in 0..count { identical(a.tokens.scan_at(index), b.tokens.scan_at(index)) }
