@@ -151,6 +151,15 @@ inline fn Cursor.char_at(edit self, offset: Size) -> (Char, Size)? {
   (char, size)
 }
 
+// What a cursor holds, for the claims of other modules.
+internal spec data Progress { position: Int, marked_end: Int?, looked: Int }
+
+internal spec fn Cursor.bytes(self) -> [u8] { @text }
+
+internal spec fn Cursor.progress(self) -> Progress {
+  Progress { position: @position, marked_end: @marked_end, looked: @looked }
+}
+
 // The character that starts at an offset. It's none inside a character, or outside the text.
 internal spec fn char_in(text: [u8], offset: Int) -> Char? {
   if 0 <= offset < text.size and utf8_whole(text, offset) {
@@ -239,7 +248,8 @@ internal spec fn is_only_answer<Token: Owned, State: Owned>(
   }
 }
 
-// The cursor is there to make this true of every scanner. That's tested, and not proved.
+// The cursor is there to make this true of every scanner. It's proved in scripted.stet and
+// proved.stet, of any scanner that does nothing but make the cursor's calls.
 internal spec fn depends_only_on_what_it_saw<Token: Owned, State: Owned>(
   scanner: Scanner<Token, State>,
 ) -> Bool {

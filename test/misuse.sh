@@ -84,12 +84,13 @@ refused "reads the clock" '_ = Clock.now()' effect-not-allowed
 refused "asks a pure port" '_ = Oracle.ask()' effect-not-allowed
 
 # A new call could give the text away too, as `bytes_left` would, and break nothing that's above.
+# So these have to be the only calls, since they're the ones that scripted.stet proves harmless.
 expected='consumed eat eat_while is_at is_at_end mark_end next peek'
 stet doc cursor.stet --quiet > "$folder/report"
 found=$(sed -En '/^pub .*fn /{/Cursor/s/^[^(<]*[. ]([a-z_0-9]+)[(<].*/\1/p}' "$folder/report" \
   | LC_ALL=C sort | paste -sd ' ' -)
 if [ "$found" != "$expected" ]; then
-  complain "The cursor's calls are now: $found. Check that each records what it reads, and list it:"
+  complain "The cursor's calls are now: $found. Give each a Step in scripted.stet, and list it:"
 fi
 
 exit $status

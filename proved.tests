@@ -1,0 +1,50 @@
+// The laws say nothing of a call that fails or panics, so these show that theirs can succeed.
+import ./scripted { Step }
+
+const keyword = 100
+const word = 101
+const last = 102
+const other = 103
+
+fn branches(if_true: Int, if_false: Int) -> Map<Bool, Int> {
+  Map.of_pairs([(true, if_true), (false, if_false)])
+}
+
+// It makes every kind of call, and stalls at "?".
+fn sample_script() -> Script {
+  steps: List<Step> = [
+    :is_at("?", branches(other, 1)),
+    :eat_while(Set.of(['a', 'b', 'é']), branches(2, 3)),
+    :consumed(Map.of_pairs([(copy "ab".bytes, keyword)])),
+    :eat("$", branches(4, 5)),
+    :is_at_end(branches(last, other)),
+    :next(Map.of_pairs([('.', 6)])),
+    :mark_end(7),
+    :peek(1, Map.of_pairs([('b', word)])),
+  ]
+  Script {
+    starts: Map.of_pairs([(0, 0)]),
+    steps,
+    outcomes: Map.of([keyword, word, last, other], label => (label, (label, 0))),
+  }
+}
+
+test "a script is a working scanner" {
+  script = sample_script()
+  document = Document<Int, Int>.new("ab$.ab$", 0, (state, edit cursor) => {
+    script.scan(state, edit cursor)
+  })
+
+  expect document.spans().map(span => (span.token, span.end))
+    == [(keyword, 2), (other, 3), (word, 4), (keyword, 6), (last, 7)]
+}
+
+test "a script's tokens match a full scan after accepted and refused edits" {
+  edits = [
+    Edit { start: 7, end: 7, inserted: "é" },
+    Edit { start: 8, end: 8, inserted: "a" },
+    Edit { start: 1, end: 1, inserted: "?" },
+    Edit { start: 5, end: 6, inserted: "" },
+  ]
+  expect scripted_edits_match_full_scan("ab$.ab$", 0, edits, sample_script())
+}

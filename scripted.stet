@@ -1,0 +1,214 @@
+// The proof that a scanner depends only on what its cursor recorded. Users can't import this file.
+//
+// A claim can't look inside a scanner that hasn't been written yet, so here a scanner is data: a
+// script of cursor calls, in which each answer chooses what comes next. Those calls are all that a
+// real scanner can do (test/misuse.sh), so whatever it does on some texts, a script can do too.
+import ./cursor { Cursor, Progress, char_end, char_in, compared_to, look_the_same, skip_chars }
+
+// The index of a later step, or else a key of the script's `outcomes`.
+internal type Label = Int
+
+// A call of the cursor, and where each of its answers leads.
+internal type Step =
+  | is_at_end(Map<Bool, Label>)
+  | peek(Size, Map<Char?, Label>)
+  | next(Map<Char?, Label>)
+  | is_at(Text, Map<Bool, Label>)
+  | eat(Text, Map<Bool, Label>)
+  | eat_while(Set<Char>, Map<Bool, Label>)
+  | consumed(Map<List<u8>, Label>)
+  | mark_end(Label)
+
+// `starts` says where each state begins. An outcome is a token and the next state.
+internal data Script {
+  starts: Map<Int, Label>,
+  steps: List<Step>,
+  outcomes: Map<Label, (Int, Int)>,
+}
+
+internal fn Script.scan(self, state: Int, edit cursor: Cursor) -> (Int, Int) {
+  spec text = (old cursor).bytes()
+  spec from = (old cursor).progress()
+  spec end = run(self, state, text, from, @steps.size)
+
+  claim cursor.bytes() == text and cursor.progress() == end.progress
+  claim result == @outcome(end.label)
+
+  var label = @starts.get(state)
+  for index, step in @steps {
+    invariant cursor.bytes() == text
+    invariant run(self, state, text, from, index) == Run { label, progress: cursor.progress() }
+
+    if label == index { label = take_step(step, edit cursor) }
+  }
+
+  @outcome(label)
+}
+
+fn Script.outcome(self, label: Label?) -> (Int, Int) {
+  key = label else return (0, 0)
+  @outcomes.get(key) else (0, 0)
+}
+
+fn take_step(step: Step, edit cursor: Cursor) -> Label? {
+  spec expected = after_step(step, (old cursor).bytes(), (old cursor).progress())
+
+  claim cursor.bytes() == (old cursor).bytes()
+  claim result == expected.label and cursor.progress() == expected.progress
+
+  match step {
+    :is_at_end(labels) => labels.get(cursor.is_at_end())
+    :peek(ahead, labels) => labels.get(cursor.peek(ahead))
+    :next(labels) => labels.get(cursor.next())
+    :is_at(text, labels) => labels.get(cursor.is_at(text))
+    :eat(text, labels) => labels.get(cursor.eat(text))
+    :eat_while(accepted, labels) => labels.get(cursor.eat_while(char => accepted.has(char)))
+    :consumed(labels) => labels.get(cursor.consumed().bytes)
+    :mark_end(label) => {
+      cursor.mark_end()
+      label
+    }
+  }
+}
+
+// How far a script has got. It has no label once it meets an answer that leads nowhere.
+spec data Run { label: Int?, progress: Progress }
+
+// What the cursor's claims say of one step.
+spec fn after_step(step: Step, text: [u8], from: Progress) -> Run {
+  at = from.position
+  match step {
+    :is_at_end(labels) => moved(from, labels.get(at == text.size), at, at + 1)
+    :peek(ahead, labels) => {
+      target = skip_chars(text, at, ahead)
+      moved(from, labels.get(char_in(text, target)), at, char_end(text, target))
+    }
+    :next(labels) => {
+      moved(from, labels.get(char_in(text, at)), skip_chars(text, at, 1), char_end(text, at))
+    }
+    :is_at(expected, labels) => {
+      is_there = appears_at(text, expected.bytes, at)
+      moved(from, labels.get(is_there), at, compared_to(text, at, expected.bytes))
+    }
+    :eat(expected, labels) => {
+      is_there = appears_at(text, expected.bytes, at)
+      end = if is_there { at + expected.size } else { at }
+      moved(from, labels.get(is_there), end, compared_to(text, at, expected.bytes))
+    }
+    :eat_while(accepted, labels) => {
+      end = run_end(text, at, accepted)
+      moved(from, labels.get(end > at), end, char_end(text, end))
+    }
+    :consumed(labels) => {
+      moved(from, if 0 <= at <= text.size { labels.get(text[..at]) } else { none }, at, at)
+    }
+    :mark_end(label) => Run { label, progress: Progress { ..from, marked_end: at } }
+  }
+}
+
+spec fn moved(from: Progress, label: Int?, position: Int, looked: Int) -> Run {
+  Run { label, progress: Progress { ..from, position, looked: max(from.looked, looked) } }
+}
+
+// Where the first character that isn't accepted starts, or else the end of the text.
+spec fn run_end(text: [u8], offset: Int, accepted: Set<Char>) -> Int {
+  decreases text.size - offset
+  claim result >= offset and if offset <= text.size { result <= text.size }
+  claim every passed in offset..result { not is_rejected(text, passed, accepted) }
+  claim result >= text.size or is_rejected(text, result, accepted)
+
+  if offset >= text.size or is_rejected(text, offset, accepted) { return offset }
+  run_end(text, offset + 1, accepted)
+}
+
+spec fn is_rejected(text: [u8], offset: Int, accepted: Set<Char>) -> Bool {
+  char_in(text, offset) is some(char) and not accepted.has(char)
+}
+
+// Where a script is after its first `count` steps.
+spec fn run(script: Script, state: Int, text: [u8], from: Progress, count: Int) -> Run {
+  require 0 <= count <= script.steps.size
+  decreases count
+
+  if count == 0 {
+    return Run { label: script.starts.get(state), progress: from }
+  }
+
+  before = run(script, state, text, from, count - 1)
+  if before.label != count - 1 { return before }
+  after_step(script.steps[count - 1], text, before.progress)
+}
+
+proof fn skips_alike(text: [u8], other: [u8], offset: Int, count: Int, looked: Size) {
+  require look_the_same(other, text, looked), offset >= 0
+  decreases count
+  claim skip_chars(text, offset, count) >= offset
+  claim if skip_chars(text, offset, count) < looked {
+    skip_chars(other, offset, count) == skip_chars(text, offset, count)
+  }
+
+  if count > 0 and offset < text.size {
+    skips_alike(text, other, char_end(text, offset), count - 1, looked)
+  }
+}
+
+// A call does the same on any text that agrees with this one as far as the cursor has then looked.
+proof fn steps_alike(step: Step, text: [u8], other: [u8], from: Progress, looked: Size) {
+  require look_the_same(other, text, looked), from.position >= 0
+  claim after_step(step, text, from).progress.position >= 0
+  claim after_step(step, text, from).progress.looked >= from.looked
+  claim if after_step(step, text, from).progress.looked <= looked {
+    after_step(step, other, from) == after_step(step, text, from)
+  }
+
+  if step is :peek(ahead, _) { skips_alike(text, other, from.position, ahead, looked) }
+}
+
+proof fn runs_alike(
+  script: Script,
+  state: Int,
+  text: [u8],
+  other: [u8],
+  from: Progress,
+  count: Int,
+  looked: Size,
+) {
+  require look_the_same(other, text, looked), from.position >= 0, 0 <= count <= script.steps.size
+  decreases count
+  claim run(script, state, text, from, count).progress.position >= 0
+  claim if run(script, state, text, from, count).progress.looked <= looked {
+    run(script, state, other, from, count) == run(script, state, text, from, count)
+  }
+
+  if count > 0 {
+    runs_alike(script, state, text, other, from, count - 1, looked)
+    steps_alike(
+      script.steps[count - 1],
+      text,
+      other,
+      run(script, state, text, from, count - 1).progress,
+      looked,
+    )
+  }
+}
+
+// On any text that agrees with another as far as a script looked there, the script ends up alike.
+internal proof fn scans_alike(script: Script) {
+  spec count = script.steps.size
+  spec from = Progress { position: 0, marked_end: none, looked: 0 }
+
+  claim every state: Int {
+    every text: List<u8> {
+      every other: List<u8> {
+        every looked: Size {
+          end = run(script, state, text, from, count)
+          if look_the_same(other, text, looked) and end.progress.looked <= looked {
+            run(script, state, other, from, count) == end
+          }
+        }
+      }
+    }
+  } by {
+    runs_alike(script, state, text, other, from, count, looked)
+  }
+}
