@@ -1,6 +1,9 @@
 // Laws about several calls. This file is only here for its proofs, and users can't import it.
 import ./cursor { depends_only_on_what_it_saw }
-import ./relex { Document, Scanner, agrees_with_full_scan, rescan_is_up_to_date }
+import ./relex {
+  Document, InvalidEdit, Scanner, Stalled, agrees_with_full_scan, plain_scan_finishes,
+  plain_scan_reaches_restart, rescan_is_up_to_date,
+}
 import ./scripted { Script, scans_alike }
 
 // Applying the reported change to the old tokens gives the new ones.
@@ -21,7 +24,8 @@ pub fn change_gives_new_tokens(
 
 pub data Edit { start: Int, end: Int, inserted: Text }
 
-// After any edits, accepted or refused, the tokens and their positions match a full scan.
+// After any edits, the tokens and their positions match a full scan. An edit along the way is only
+// refused if its range is invalid, or if a full scan of the edited text would stall.
 //
 // Nothing may call this. The prover would then cover only the scanners that its callers pass.
 pub fn edits_match_full_scan(
@@ -62,12 +66,51 @@ fn compare_with_full_scan(
   for step in edits {
     invariant if depends_only_on_what_it_saw(scanner) { document.is_up_to_date(scanner) }
 
-    spec was = document
-    _ = document.replace(step.start, step.end, step.inserted, scanner) catch _ { continue }
-    proof rescan_is_up_to_date(document, was, scanner)
+    if not is_refused_like_full_scan(edit document, initial_state, step, scanner) { return false }
   }
 
   fresh = Document<Int, Int>.new(document.text(), initial_state, scanner)
   proof agrees_with_full_scan(document, fresh, scanner)
   document.spans() == fresh.spans() and document.final_state() == fresh.final_state()
 }
+
+// Tries an edit, and returns whether it was refused just when it had to be: as invalid if the text
+// can't be cut there, and as stalled if a full scan of the edited text stalls, at the same place.
+fn is_refused_like_full_scan(
+  edit document: Document<Int, Int>,
+  initial_state: Int,
+  step: Edit,
+  scanner: Scanner<Int, Int>,
+) -> Bool {
+  spec was = old document
+
+  proved require document.initial_state() == initial_state
+  claim document.initial_state() == initial_state
+  claim if depends_only_on_what_it_saw(scanner) and was.is_up_to_date(scanner) {
+    result and document.is_up_to_date(scanner)
+  }
+
+  text = document.text()
+  var expected: Refusal? = :invalid
+  if step.start <= step.end and text.is_boundary(step.start) and text.is_boundary(step.end) {
+    edited = text[..step.start] + step.inserted + text[step.end..]
+    proof plain_scan_reaches_restart(was, step.start, edited.bytes, scanner)
+    expected = none
+    _ = Document<Int, Int>.new(edited, initial_state, scanner) catch stall {
+      expected = :stalled(stall.position)
+    }
+  }
+
+  _ = document.replace(step.start, step.end, step.inserted, scanner) catch e {
+    return expected == match e {
+      InvalidEdit(_) => Refusal.invalid
+      Stalled(stall) => :stalled(stall.position)
+    }
+  }
+
+  proof rescan_is_up_to_date(document, was, scanner)
+  proof plain_scan_finishes(document, scanner)
+  expected is none
+}
+
+type Refusal = invalid | stalled(Size)

@@ -94,12 +94,20 @@ pub fn Document.new(
 
   claim if succeeds { identical(result.initial_state(), old initial_state) }
 
+  // It fails exactly when a plain scan stalls, and says where.
+  claim if succeeds { ending(text.bytes, initial_state, scanner) is :finishes }
+  claim if fails Stalled(stall) {
+    ending(text.bytes, initial_state, scanner) == :stalls(text.size - stall.position)
+  }
+
   var tokens = TokenList<Token, State>.new(initial_state), position = 0
   while position < text.size {
     invariant tokens.gap() == tokens.count() and position == tokens.text_size() <= text.size
 
     // The tokens so far are the start of a full scan.
     invariant every index in 0..tokens.count() { is_scanned(tokens, index, text.bytes, scanner) }
+    invariant ending(text.bytes, old initial_state, scanner)
+      == ending(text.bytes[position..], tokens.state_at(tokens.count()), scanner)
 
     scan = scan_one(text.bytes[position..], tokens.state(tokens.count()), scanner)
     if scan.size == 0 { fail Stalled { position } }
@@ -120,12 +128,20 @@ pub fn Document.replace(
   scanner: Scanner<Token, State>,
 ) -> ignorable Change<Token> fails InvalidEdit | Stalled {
   spec was = old self
+  spec edited = was.bytes()[..start] + inserted.bytes + was.bytes()[end..]
+  spec first = was.tokens.first_affected(start)
+  spec restart = was.tokens.start_at(first)
 
   claim identical(@initial_state(), was.initial_state())
   claim (fails InvalidEdit) == not is_valid_range(was.bytes(), start, end)
   claim if fails { @bytes() == was.bytes() and @tokens.is_same_as(was.tokens) }
-  claim if succeeds {
-    @bytes() == was.bytes()[..start] + inserted.bytes + was.bytes()[end..]
+  claim if succeeds { @bytes() == edited }
+
+  // A valid edit is only refused if a plain scan from the first affected token stalls at that
+  // place.
+  claim if fails Stalled(stall) {
+    ending(edited[restart..], was.tokens.state_at(first), scanner)
+      == :stalls(edited.size - stall.position)
   }
 
   claim if succeeds { @is_rescan_of(was, scanner) }

@@ -27,6 +27,11 @@ fn rescan<Token: Owned, State: Owned + Equal>(
     tokens.state_at(result.kept_from) == state_after(result.scans, result.scans.size, tokens)
   }
 
+  claim if fails Stalled(stall) {
+    ending(text, tokens.state_at(tokens.gap()), scanner)
+      == :stalls(tokens.start_at(tokens.gap()) + text.size - stall.position)
+  }
+
   // It makes no scan from a place where it could have stopped.
   claim if succeeds {
     every done in 0..result.scans.size {
@@ -40,6 +45,8 @@ fn rescan<Token: Owned, State: Owned + Equal>(
     invariant tokens.gap() <= kept_from <= tokens.count()
     invariant remaining >= 0 and total_size(scans, scans.size) + remaining == text.size
     invariant are_scanned(scans, tokens, text, scanner)
+    invariant ending(text, tokens.state_at(tokens.gap()), scanner)
+      == ending(text[text.size - remaining..], state_after(scans, scans.size, tokens), scanner)
 
     state: read State = if scans.last() is some(last) {
       last.next_state

@@ -91,6 +91,26 @@ internal spec fn Document.is_up_to_date(self, scanner: Scanner<Token, State>) ->
   every index in 0..@token_count() { is_current(@tokens, index, @bytes(), scanner) }
 }
 
+// How a scan ends. A stall holds the number of bytes from there to the end of the text.
+internal spec type Ending = finishes | stalls(Int) | never_returns
+
+// How a plain scan of a whole text ends, from a state.
+internal spec fn ending<Token: Owned, State: Owned>(
+  text: [u8],
+  state: State,
+  scanner: Scanner<Token, State>,
+) -> Ending {
+  decreases text.size
+
+  if text.is_empty() { return :finishes }
+  if scan_one(text, state, scanner) returns scan {
+    if scan.size == 0 { return :stalls(text.size) }
+    return ending(text[scan.size..], scan.next_state, scanner)
+  }
+
+  :never_returns
+}
+
 // Whether each token is an old one that would see nothing different, or comes from the scanner.
 internal spec fn Document.is_rescan_of(
   self,
@@ -163,4 +183,57 @@ proof fn first_tokens_agree<Token: Owned + Copy + Equal, State: Owned + Copy + E
   claim every index in 0..=count { a.tokens.start_at(index) == b.tokens.start_at(index) }
 
   if count > 0 { first_tokens_agree(a, b, scanner, count - 1) }
+}
+
+// A plain scan finishes on the text of a document that's up to date.
+internal proof fn plain_scan_finishes<Token: Owned + Copy + Equal, State: Owned + Copy + Equal>(
+  document: Document<Token, State>,
+  scanner: Scanner<Token, State>,
+) {
+  claim if document.is_up_to_date(scanner) {
+    ending(document.bytes(), document.initial_state(), scanner) is :finishes | :never_returns
+  }
+
+  if document.is_up_to_date(scanner) {
+    plain_scan_reaches(document.tokens, document.token_count(), document.bytes(), scanner)
+  }
+}
+
+// A plain scan of an edited text ends as it would from the first token that the edit affects.
+internal proof fn plain_scan_reaches_restart<Token: Owned + Copy + Equal, State: Owned + Copy + Equal>(
+  was: Document<Token, State>,
+  start: Int,
+  edited: [u8],
+  scanner: Scanner<Token, State>,
+) {
+  spec first = was.tokens.first_affected(start)
+  spec whole = ending(edited, was.initial_state(), scanner)
+
+  require 0 <= start <= min(was.bytes().size, edited.size), edited[..start] == was.bytes()[..start]
+
+  claim was.tokens.start_at(first) <= start
+  claim if was.is_up_to_date(scanner) and whole is not :never_returns {
+    whole == ending(edited[was.tokens.start_at(first)..], was.tokens.state_at(first), scanner)
+  }
+
+  if was.is_up_to_date(scanner) { plain_scan_reaches(was.tokens, first, edited, scanner) }
+}
+
+proof fn plain_scan_reaches<Token: Owned, State: Owned>(
+  tokens: TokenList<Token, State>,
+  count: Int,
+  text: [u8],
+  scanner: Scanner<Token, State>,
+) {
+  spec whole = ending(text, tokens.state_at(0), scanner)
+
+  require 0 <= count <= tokens.count(), 0 <= tokens.start_at(count) <= text.size
+  require every index in 0..count { is_current(tokens, index, text, scanner) }
+  decreases count
+
+  claim if whole is not :never_returns {
+    whole == ending(text[tokens.start_at(count)..], tokens.state_at(count), scanner)
+  }
+
+  if count > 0 { plain_scan_reaches(tokens, count - 1, text, scanner) }
 }

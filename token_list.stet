@@ -95,6 +95,7 @@ internal fn TokenList.seek_first_affected(edit self, position: Size) {
   claim @is_same_as(old self)
   claim every index in 0..@gap() { @looked_to(index) <= position }
   claim @gap() == @count() or @looked_to(@gap()) > position
+  claim @gap() == (old self).first_affected(position)
 
   while @reach() > position { @move_gap_back() }
 
@@ -208,6 +209,19 @@ internal spec fn TokenList.looked_to(self, index: Int) -> Int {
   require 0 <= index < @count()
 
   @start_at(index) + @scan_at(index).looked
+}
+
+// The index of the earliest token that looked at this position or beyond it, or else the count.
+internal spec fn TokenList.first_affected(self, position: Int) -> Int {
+  claim 0 <= result <= @count()
+  claim every index in 0..result { @looked_to(index) <= position }
+  claim result == @count() or @looked_to(result) > position
+
+  for index in 0..@count() {
+    if @looked_to(index) > position { return index }
+  }
+
+  @count()
 }
 
 internal spec fn TokenList.is_same_as(self, other: TokenList<Token, State>) -> Bool {
