@@ -153,6 +153,21 @@ pub fn Document.replace(
       and was.tokens.start_at(result.first + result.removed) >= end
   }
 
+  // The scanner is first run at the earliest token that looked at the edit, and after that only
+  // where its last token ended.
+  claim before scan_one<Token, State>(text, state, _) {
+    is_next_scan<Token, State>(text, state, edited[restart..], was.tokens.state_at(first))
+  }
+
+  // It's never run at an old boundary beyond the edit, in an equal state. So it stops at the first.
+  claim before scan_one<Token, State>(text, state, _) {
+    every index in 0..=was.token_count() {
+      if was.tokens.start_at(index) >= end and was.tokens.remaining_at(index) == text.size {
+        was.tokens.state_at(index) != state
+      }
+    }
+  }
+
   check_range(@content, start, end)
   untouched = @content.size() - end
   deleted = @content.slice(start, end)

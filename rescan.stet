@@ -8,7 +8,7 @@ type Rescan<Token: Owned, State: Owned> { scans: List<Scan<Token, State>>, kept_
 // Scans `text`, which is the edited text from the tokens' gap on, until it rejoins the old tokens.
 // Its last `untouched` bytes come after the edit. An old boundary among those is as far from the
 // end as it was before, so that's how the two are lined up.
-fn rescan<Token: Owned, State: Owned + Equal>(
+fn rescan<Token: Owned + Copy, State: Owned + Copy + Equal>(
   tokens: TokenList<Token, State>,
   text: [u8],
   untouched: Size,
@@ -39,6 +39,16 @@ fn rescan<Token: Owned, State: Owned + Equal>(
     }
   }
 
+  claim before scan_one<Token, State>(rest, state, _) {
+    is_next_scan<Token, State>(rest, state, text, tokens.state_at(tokens.gap()))
+  }
+
+  claim before scan_one<Token, State>(rest, state, _) {
+    rest.size > untouched or every index in tokens.gap()..=tokens.count() {
+      if tokens.remaining_at(index) == rest.size { tokens.state_at(index) != state }
+    }
+  }
+
   proof starts_rise(tokens)
   var scans = List<Scan<Token, State>>(), remaining = text.size, kept_from = tokens.gap()
   while remaining > 0 {
@@ -47,6 +57,14 @@ fn rescan<Token: Owned, State: Owned + Equal>(
     invariant are_scanned(scans, tokens, text, scanner)
     invariant ending(text, tokens.state_at(tokens.gap()), scanner)
       == ending(text[text.size - remaining..], state_after(scans, scans.size, tokens), scanner)
+    invariant if remaining > 0 {
+      is_next_scan<Token, State>(
+        text[text.size - remaining..],
+        state_after(scans, scans.size, tokens),
+        text,
+        tokens.state_at(tokens.gap()),
+      )
+    }
 
     state: read State = if scans.last() is some(last) {
       last.next_state

@@ -111,6 +111,20 @@ internal spec fn ending<Token: Owned, State: Owned>(
   :never_returns
 }
 
+// Whether a call of the scanner goes on from the last one, or else is at the given restart.
+spec fn is_next_scan<Token: Owned + Copy, State: Owned + Copy>(
+  text: [u8],
+  state: State,
+  restart_text: [u8],
+  restart_state: State,
+) -> Bool {
+  (scan_one<Token, State> never called and text == restart_text and identical(state, restart_state))
+    or (last scan_one<Token, State>(previous) returned scan
+      and 0 < scan.size < previous.size
+      and text == previous[scan.size..]
+      and identical(state, scan.next_state))
+}
+
 // Whether each token is an old one that would see nothing different, or comes from the scanner.
 internal spec fn Document.is_rescan_of(
   self,
