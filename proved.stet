@@ -22,6 +22,15 @@ pub fn change_gives_new_tokens(
   spans == document.spans()
 }
 
+// Both ways of finding the token at a position give the same one.
+pub fn lookups_agree(document: Document<Int, Int>, position: Size) -> Bool {
+  claim result
+
+  found = document.spans_in(position, position + 1)
+  index = document.index_at(position) else return found.is_empty()
+  found.size == 1 and document.get(index) == found[0]
+}
+
 pub data Edit { start: Int, end: Int, inserted: Text }
 
 // After any edits, the tokens and their positions match a full scan. An edit along the way is only

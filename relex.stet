@@ -195,10 +195,18 @@ fn check_range(content: GapText, start: Int, end: Int) fails InvalidEdit {
 }
 
 // Returns the size of the text in bytes.
-pub fn Document.text_size(self) -> Size { @content.size() }
+pub fn Document.text_size(self) -> Size {
+  claim result == @bytes().size
+
+  @content.size()
+}
 
 // Returns whether a character starts at this position, or the text ends there.
-pub fn Document.is_boundary(self, position: Int) -> Bool { @content.is_boundary(position) }
+pub fn Document.is_boundary(self, position: Int) -> Bool {
+  claim result == is_between_characters(@bytes(), position)
+
+  @content.is_boundary(position)
+}
 
 // Returns a copy of the text.
 pub fn Document.text(self) -> Text {
@@ -253,6 +261,16 @@ pub fn Document.spans(self) -> List<Span<Token>> {
 // Returns the tokens that hold any byte from `start` up to `end`, such as those on the screen. The
 // range may reach outside the text.
 pub fn Document.spans_in(self, start: Int, end: Int) -> List<Span<Token>> {
+  spec first_index =
+    range_list(0, @token_count()).find_where(index => @tokens.start_at(index + 1) > start) else 0
+
+  claim every offset, span in result { is_span_of(span, @tokens, first_index + offset) }
+  claim every index in 0..@token_count() {
+    (first_index <= index < first_index + result.size)
+      == (max(@tokens.start_at(index), start) < min(@tokens.start_at(index + 1), end))
+  }
+
+  proof starts_rise(@tokens)
   low = max(start, 0)
   high = min(end, @text_size())
   if low >= high { return [] }
@@ -261,7 +279,11 @@ pub fn Document.spans_in(self, start: Int, end: Int) -> List<Span<Token>> {
 }
 
 // Returns the state after the last token, which may show that a comment was never closed.
-pub fn Document.final_state(self) -> read State { @tokens.state(@token_count()) }
+pub fn Document.final_state(self) -> read State {
+  claim identical(result, @tokens.state_at(@token_count()))
+
+  @tokens.state(@token_count())
+}
 
 fn Document.span(self, index: Size) -> Span<Token> {
   require index < @token_count()
