@@ -69,8 +69,6 @@ pub fn Cursor.is_at(edit self, expected: Str) -> Bool {
   claim @looked == max(old @looked, compared_to(@text, @position, expected.bytes))
 
   for index, byte in expected.bytes {
-    invariant @looked == max(old @looked, @position + index)
-
     if @byte_at(@position + index) != byte { return false }
   }
 
@@ -103,11 +101,7 @@ pub fn Cursor.eat_while(edit self, accepts: fn(Char) -> Bool) -> ignorable Bool 
   claim @position == @text.size or (char_in(@text, @position) is some(char) and not accepts(char))
 
   start = @position
-  while @char_at(@position) is some((char, size)) and accepts(char) {
-    invariant @looked <= max(old @looked, @position)
-
-    @position += size
-  }
+  while @char_at(@position) is some((char, size)) and accepts(char) { @position += size }
 
   @position > start
 }

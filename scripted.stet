@@ -36,7 +36,6 @@ internal fn Script.scan(self, state: Int, edit cursor: Cursor) -> (Int, Int) {
 
   var label = @starts.get(state)
   for index, step in @steps {
-    invariant cursor.bytes() == text
     invariant run(self, state, text, from, index) == Run { label, progress: cursor.progress() }
 
     if label == index { label = take_step(step, edit cursor) }
