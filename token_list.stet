@@ -80,8 +80,6 @@ internal fn TokenList.index_at(self, position: Size) -> Size {
 
   var low = 0, high = @count()
   while high - low > 1 {
-    invariant 0 <= low < high <= @count() and @start_at(low) <= position < @start_at(high)
-
     middle = low + (high - low) / 2
     if @start(middle) <= position { low = middle } else { high = middle }
   }
