@@ -8,6 +8,7 @@ pub type Call =
   | is_at(Text)
   | eat(Text)
   | eat_until(Char)
+  | eat_up_to(Size)
   | consumed
   | mark_end
 
@@ -35,6 +36,8 @@ pub const sample_calls: List<Call> = [
   :eat_until('a'),
   :eat_until('b'),
   :eat_until('🙂'),
+  :eat_up_to(0),
+  :eat_up_to(2),
   :consumed,
   :mark_end,
   :mark_end,
@@ -49,6 +52,17 @@ pub fn make_call(edit cursor: Cursor, call: Call) -> Text {
     :is_at(expected) => "{cursor.is_at(expected)}"
     :eat(expected) => "{cursor.eat(expected)}"
     :eat_until(stop) => "{cursor.eat_while(char => char != stop)}"
+
+    // The proofs only cover a test that looks at nothing but its character. This one counts.
+    :eat_up_to(limit) => {
+      var offered = 0
+      ate = cursor.eat_while(_ => {
+        offered += 1
+        offered <= limit
+      })
+
+      "{ate} {offered}"
+    }
     :consumed => cursor.consumed()
     :mark_end => {
       cursor.mark_end()
@@ -91,6 +105,14 @@ pub fn PlainCursor.make_call(edit self, call: Call) -> Text {
       size = @consumed.size
       while @peek(0) != stop and @peek(0) != '$' { @consume("{@peek(0)}") }
       "{@consumed.size > size}"
+    }
+    :eat_up_to(limit) => {
+      text = @unread.trim_suffix("$")
+      eaten: Text = text.first_chars(limit)
+      offered = min(limit + 1, text.char_count())
+      @consume(eaten)
+      _ = @peek(0)
+      "{not eaten.is_empty()} {offered}"
     }
     :consumed => @consumed
     :mark_end => {
