@@ -3,7 +3,9 @@
 // A claim can't look inside a scanner that hasn't been written yet, so here a scanner is data: a
 // script of cursor calls, in which each answer chooses what comes next. Those calls are all that a
 // real scanner can do (test/misuse.sh), so whatever it does on some texts, a script can do too.
-import ./cursor { Cursor, Progress, char_end, char_in, compared_to, look_the_same, skip_chars }
+import ./cursor {
+  Cursor, Progress, Scan, char_end, char_in, compared_to, look_the_same, scan_one, skip_chars,
+}
 
 // The index of a later step, or else a key of the script's `outcomes`.
 internal type Label = Int
@@ -44,6 +46,16 @@ internal fn Script.scan(self, state: Int, edit cursor: Cursor) -> (Int, Int) {
   @outcome(label)
 }
 
+// A token ends at the last mark, or else after all that was consumed. It keeps just the lookahead
+// that its cursor recorded, since any more would have it rescanned for nothing.
+pub fn token_is_as_recorded(script: Script, state: Int, text: Str) -> Scan<Int, Int> {
+  spec end = run(script, state, text.bytes, no_progress(), script.steps.size).progress
+
+  claim result.size == (end.marked_end else end.position) and result.looked == end.looked
+
+  scan_one(text.bytes, state, (from, edit cursor) => script.scan(from, edit cursor))
+}
+
 fn Script.outcome(self, label: Label?) -> (Int, Int) {
   key = label else return (0, 0)
   @outcomes.get(key) else (0, 0)
@@ -72,6 +84,8 @@ fn take_step(step: Step, edit cursor: Cursor) -> Label? {
 
 // How far a script has got. It has no label once it meets an answer that leads nowhere.
 spec data Run { label: Int?, progress: Progress }
+
+spec fn no_progress() -> Progress { Progress { position: 0, marked_end: none, looked: 0 } }
 
 // What the cursor's claims say of one step.
 spec fn after_step(step: Step, text: [u8], from: Progress) -> Run {
@@ -194,7 +208,7 @@ proof fn runs_alike(
 // On any text that agrees with another as far as a script looked there, the script ends up alike.
 internal proof fn scans_alike(script: Script) {
   spec count = script.steps.size
-  spec from = Progress { position: 0, marked_end: none, looked: 0 }
+  spec from = no_progress()
 
   claim every state: Int {
     every text: List<u8> {
