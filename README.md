@@ -68,12 +68,29 @@ An edit costs the rescanning, plus the distance from the last edit, since the te
 test/large.stet uses 10 MB of text with 4.6 million tokens. A full scan takes about 200 ms, a keystroke under 1 µs, and an edit at a random place about 7 ms. The first jump across half of the text takes about 85 ms.
 
 ## What's proved
-These are proved for any scanner, with Int standing for your tokens and states, and for calls that don't panic.
-- After any edits, the tokens and positions match a full scan, provided that the scanner's answer depends only on its state and on the text that the cursor recorded. That the cursor records every read is only tested.
+The proofs use Int for your tokens and states, so they say nothing about an `==` of your own. They cover calls that return, and don't rule out a panic or a scanner that loops forever.
+
+**For any scanner:**
 - Applying a change to the old tokens gives the new ones, and no token that an edit reached into is left out of it.
 - An edit is refused as invalid exactly when its range is. Any refusal leaves the text and the tokens as they were.
-- An accepted edit replaces just its range. No token is empty, and they cover the text with no gap or overlap. `get`, `spans` and `index_at` agree with one another.
-- The search for where to restart finds the earliest token that looked at the edit, and the rescan stops at the first old boundary at or beyond the edit's end that it reaches in an equal state.
+- `new` fails exactly when a plain scan stalls, and says where.
+- An accepted edit replaces just its range. No token is empty, and they cover the text with no gap or overlap. `get`, `spans`, `spans_in` and `index_at` agree with one another.
+- `replace` first runs the scanner at the earliest token that looked at the edit, and after that only where its last token ended. It never runs it at an old boundary, at or beyond the edit's end, in an equal state. This leaves out a scanner that makes documents of its own.
+
+**For the cursor:** what each call returns, what it consumes, and exactly how far it records having looked. For `eat_while`, that's with a test that depends only on its character.
+
+**For any scanner that does nothing but make the cursor's calls:**
+- A token ends at the last mark, or else after what was consumed, and keeps just the lookahead that the cursor recorded.
+- The scanner's answer depends only on its state and on the text that the cursor recorded.
+- After any edits, the tokens, their positions and the final state match a full scan.
+- A valid edit is refused exactly when a full scan of the edited text would stall, and with the same position.
+
+Those are proved of every script of calls in which each answer chooses what comes next (scripted.stet). The last two are also proved of any other scanner, provided that its answer depends only on its state and on what was recorded. That your scanner can do no more than a script isn't proved. It rests on the compiler, which refuses one that copies the cursor, reads its fields, changes a variable outside itself or uses a port.
 
 ## What's only tested
-tests/model.tests makes up scanners and edits, and compares each result with a plain full scan. Beyond the above, it checks that `replace` as a whole rescans exactly the tokens that it has to, that a change is as small as it can be, and that `Stalled` comes exactly when and where a full scan would stall. Other tests cover the cursor's calls, `spans_in` and the demos. That the text stays valid UTF-8 is checked as it's read.
+- test/misuse.sh checks that the compiler refuses those scanners, and that the cursor has no call that the proof leaves out.
+- tests/model.tests makes up edits and scanners, which use every cursor call, and compares each result with a plain full scan. Beyond what's proved, it checks that nothing panics, that a change is as small as it can be, that tokens end between characters, and which reason an `InvalidEdit` gives. Its tokens have their own `==`, and one of its `eat_while` tests keeps a count.
+- test/large.stet checks that typing in a large text is far cheaper than scanning it. Other tests cover the failures' messages and the demos.
+
+## What's checked at run time
+The text is checked to be valid UTF-8 as it's read. Positions are checked for overflow, and the arguments of `slice` and `Change.apply` for being in range. Each of those panics if it fails.
