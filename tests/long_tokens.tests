@@ -1,0 +1,25 @@
+// A scanner may make a call at each character of a long token. If such a call took longer the
+// further it was into the token, these would run past a test's limit.
+import relex { Cursor, Document }
+
+const line_count = 100_000
+
+fn long_text() -> Text { "déjà vu\n".repeat(line_count) + "END\n" }
+
+// Scans two long tokens, and returns where they end.
+fn ends_of(scan: pure fn(edit Cursor) uses nothing) -> List<Int> {
+  document = Document<Int, Int>.new(long_text().repeat(2), 0, (state, edit cursor) => {
+    scan(edit cursor)
+    (0, state)
+  })
+
+  document.spans().map(span => span.end)
+}
+
+test "a scanner can look at what it has consumed after every character" {
+  ends = ends_of((edit cursor) => {
+    while not cursor.consumed().ends_with("\nEND\n") { cursor.next() }
+  })
+
+  expect ends == [long_text().size, 2 * long_text().size]
+}
