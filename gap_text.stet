@@ -1,15 +1,21 @@
 // A text in a gap buffer, so that an edit only moves the bytes between it and the last one.
 
-// The text is the bytes before the gap, followed by those after it.
-internal type GapText { buffer: List<u8>, gap_start: Size, gap_end: Size }
+// The text is the bytes before the gap, followed by those after it. The buffer is a Text, so that
+// any part of it can be read as a Str without being checked. That's why the gap is kept blank,
+// since a leftover character could be cut in two.
+internal type GapText { buffer: Text, gap_start: Size, gap_end: Size }
   where gap_start <= gap_end <= buffer.size
+  claim every offset in @gap_start..@gap_end { @buffer[offset] == ' ' }
+  claim @buffer.is_boundary(@gap_start) and @buffer.is_boundary(@gap_end)
 
-internal spec fn GapText.bytes(self) -> [u8] { @buffer[..@gap_start] + @buffer[@gap_end..] }
+internal spec fn GapText.bytes(self) -> [u8] {
+  @buffer.bytes[..@gap_start] + @buffer.bytes[@gap_end..]
+}
 
 internal fn GapText.new(text: Str) -> GapText {
   claim result.bytes() == text.bytes
 
-  GapText { buffer: copy text.bytes, gap_start: 0, gap_end: 0 }
+  GapText { buffer: text, gap_start: 0, gap_end: 0 }
 }
 
 internal fn GapText.size(self) -> Size {
@@ -20,11 +26,11 @@ internal fn GapText.size(self) -> Size {
 
 // Returns whether a character starts at this position, or the text ends there.
 internal fn GapText.is_boundary(self, position: Int) -> Bool {
+  claim never panics
   claim result == is_between_characters(@bytes(), position)
 
-  if not (0 <= position < @size()) { return position == @size() }
-  byte = @buffer[if position < @gap_start { position } else { position + (@gap_end - @gap_start) }]
-  byte is not 0x80..=0xbf
+  if position < @gap_start { return @buffer.is_boundary(position) }
+  @after_gap().is_boundary(position - @gap_start)
 }
 
 // In UTF-8, each byte of a character after its first is 10xxxxxx.
@@ -32,56 +38,72 @@ internal spec fn is_between_characters(text: [u8], position: Int) -> Bool {
   position == text.size or (0 <= position < text.size and text[position] / 64 != 0b10)
 }
 
-// Returns a copy of the bytes from `start` up to `end`.
-internal fn GapText.slice(self, start: Size, end: Size) -> List<u8> {
-  require start <= end <= @size()
-  claim result == @bytes()[start..end]
+// Returns a copy of the text from `start` up to `end`.
+internal fn GapText.slice(self, start: Size, end: Size) -> Text {
+  require start <= end, @is_boundary(start), @is_boundary(end)
+  claim never panics
+  claim result.bytes == @bytes()[start..end]
 
-  split = @gap_start.clamp(start, end)
-  gap_size = @gap_end - @gap_start
-  @buffer[start..split] + @buffer[split + gap_size..end + gap_size]
+  before = @buffer[min(start, @gap_start)..min(end, @gap_start)]
+  before + @after_gap()[max(start - @gap_start, 0)..max(end - @gap_start, 0)]
 }
 
 // Returns the text after the gap. To read from any position in one piece, move the gap there.
-internal fn GapText.after_gap(self) -> [u8] { @buffer[@gap_end..] }
+internal fn GapText.after_gap(self) -> Str { @buffer[@gap_end..] }
 
 internal fn GapText.move_gap(edit self, position: Size) {
-  require position <= @size()
+  require @is_boundary(position)
+  claim never panics
   claim @bytes() == (old self).bytes()
-  claim @gap_start == position and @after_gap() == @bytes()[position..]
+  claim @gap_start == position and @after_gap().bytes == @bytes()[position..]
 
   new_end = position + (@gap_end - @gap_start)
   if position < @gap_start {
-    @buffer.copy_items(position, new_end, @gap_start - position)
-  } else {
-    @buffer.copy_items(@gap_end, @gap_start, position - @gap_start)
+    move_text(edit @buffer, position, new_end, @gap_start - position)
+  } else if position > @gap_start {
+    move_text(edit @buffer, @gap_end, @gap_start, position - @gap_start)
   }
 
   @gap_start = position
   @gap_end = new_end
 }
 
-// Replaces the bytes from `start` up to `end`.
-internal fn GapText.replace(edit self, start: Size, end: Size, inserted: [u8]) {
-  require start <= end <= @size()
-  claim @bytes() == (old self).bytes()[..start] + inserted + (old self).bytes()[end..]
+// Replaces the text from `start` up to `end`.
+internal fn GapText.replace(edit self, start: Size, end: Size, inserted: Str) {
+  require start <= end, @is_boundary(start), @is_boundary(end)
+  claim never panics
+  claim @bytes() == (old self).bytes()[..start] + inserted.bytes + (old self).bytes()[end..]
 
   @move_gap(end)
+  blank_out(edit @buffer, start, end - start)
   @gap_start = start
   if @gap_end - @gap_start < inserted.size { @widen_gap(inserted.size) }
-  @buffer[start..start + inserted.size].copy_from(inserted)
+  overwrite(edit @buffer, start, inserted)
   @gap_start += inserted.size
 }
 
 // The spare room grows with the buffer, so that a run of insertions seldom has to move the text.
 fn GapText.widen_gap(edit self, needed: Size) {
   claim @gap_start == old @gap_start and @gap_end - @gap_start >= needed
-  claim @buffer[..@gap_start] == (old @buffer)[..@gap_start]
-  claim @after_gap() == (old self).after_gap()
+  claim @bytes() == (old self).bytes()
 
   extra = needed + @buffer.size / 4
-  after_size = @buffer.size - @gap_end
-  @buffer.grow_by(extra, 0)
-  @buffer.copy_items(@gap_end, @gap_end + extra, after_size)
+  @buffer.insert(@gap_end, " ".repeat(extra))
   @gap_end += extra
+}
+
+// Moves `size` bytes, and leaves blanks where they were.
+fn move_text(edit buffer: Text, from: Size, to: Size, size: Size) {
+  moved: Text = buffer[from..from + size]
+  blank_out(edit buffer, from, size)
+  overwrite(edit buffer, to, moved)
+}
+
+fn blank_out(edit buffer: Text, start: Size, size: Size) {
+  overwrite(edit buffer, start, " ".repeat(size))
+}
+
+// The buffer keeps its size, so nothing after this text has to move.
+fn overwrite(edit buffer: Text, start: Size, text: Str) {
+  buffer.replace_range(start, start + text.size, text)
 }

@@ -1,25 +1,30 @@
 type Step = replace(u8, u8, Text) | move_gap(u8)
 
-test "a GapText agrees with a plain list of bytes" (initial: Text, steps: [Step], pick: u8) {
-  var text = GapText.new(initial), model = copy initial.bytes
+// Picks a position between characters, from `low` on.
+fn boundary(text: Str, low: Size, pick: u8) -> Size {
+  text.first_bytes(low + Int(pick) % (text.size - low + 1)).size
+}
+
+test "a GapText agrees with a plain Text" (initial: Text, steps: [Step], pick: u8) {
+  var text = GapText.new(initial), model = copy initial
   for step in steps {
     match step {
       :replace(start_pick, size_pick, inserted) => {
-        start = Int(start_pick) % (model.size + 1)
-        end = start + Int(size_pick) % (model.size - start + 1)
+        start = boundary(model, 0, start_pick)
+        end = boundary(model, start, size_pick)
         expect text.slice(start, end) == model[start..end]
         text.replace(start, end, inserted)
-        model.replace_range(start, end, copy inserted.bytes)
+        model = model[..start] + inserted + model[end..]
       }
       :move_gap(position_pick) => {
-        position = Int(position_pick) % (model.size + 1)
+        position = boundary(model, 0, position_pick)
         text.move_gap(position)
         expect text.after_gap() == model[position..]
       }
     }
 
     expect text.size() == model.size
-    split = Int(pick) % (model.size + 1)
+    split = boundary(model, 0, pick)
     expect text.slice(0, split) + text.slice(split, model.size) == model
   }
 }
@@ -29,7 +34,7 @@ test "boundaries are the same wherever the gap is" {
   var text = GapText.new("ab")
   text.replace(1, 1, "xxxxé🙂")
   text.replace(1, 5, "")
-  text.move_gap(each(0..=plain.size))
+  text.move_gap(each(0, 1, 3, 7, 8))
   for position in -1..plain.size + 2 {
     expect text.is_boundary(position) == plain.is_boundary(position)
   }

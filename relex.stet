@@ -229,7 +229,7 @@ pub fn Document.slice(self, start: Size, end: Size) -> Text {
   require start <= end, @is_boundary(start), @is_boundary(end)
   claim result.bytes == @bytes()[start..end]
 
-  @content.slice(start, end).into_text() else panic("a document's text is UTF-8")
+  @content.slice(start, end)
 }
 
 pub fn Document.token_count(self) -> Size { @tokens.count() }
