@@ -8,7 +8,7 @@ import cost
 // It's unique because a scanner could otherwise read ahead through a copy, unrecorded. It doesn't
 // tell its place in the document or how much text is left, since distant edits change those.
 pub unique type Cursor {
-  text: [u8],  // This is UTF-8, and runs from the token's start to the document's end.
+  text: Str,  // This runs from the token's start to the document's end.
   position: Size = 0,
   marked_end: Size? = none,
   looked: Size = 0,  // The end of the text counts as one more byte.
@@ -73,7 +73,7 @@ pub fn Cursor.next(edit self) -> ignorable Char? {
 
 // Returns whether `expected` comes next. It looks no further than the first difference.
 pub fn Cursor.is_at(edit self, expected: Str) -> Bool {
-  claim result == expected.bytes.is_prefix_of(@text[@position..])
+  claim result == expected.bytes.is_prefix_of(@text.bytes[@position..])
   claim @position == old @position and if result { @looked >= @position + expected.size }
   claim @looked == max(old @looked, compared_to(@text, @position, expected.bytes))
   claim cost.steps() <= 8 + expected.size
@@ -89,7 +89,7 @@ pub fn Cursor.is_at(edit self, expected: Str) -> Bool {
 pub fn Cursor.eat(edit self, expected: Str) -> ignorable Bool {
   spec start = old @position
 
-  claim result == expected.bytes.is_prefix_of(@text[start..])
+  claim result == expected.bytes.is_prefix_of(@text.bytes[start..])
   claim @position == if result { start + expected.size } else { start }
   claim @looked == max(old @looked, compared_to(@text, start, expected.bytes))
   claim cost.steps() <= 8 + expected.size
@@ -119,10 +119,10 @@ pub fn Cursor.eat_while(edit self, accepts: fn(Char) -> Bool) -> ignorable Bool 
 
 // Returns all that this call of the scanner has consumed so far.
 pub fn Cursor.consumed(self) -> Str {
-  claim result.bytes == @text[..@position]
+  claim result.bytes == @text.bytes[..@position]
   claim cost.steps() <= 8
 
-  @text[..@position].utf8() else panic("a cursor only consumes whole characters")
+  @text[..@position]
 }
 
 // Ends the token here, unless it's marked again later. What's consumed after the last mark is only
@@ -152,7 +152,7 @@ inline fn Cursor.char_at(edit self, offset: Size) -> (Char, Size)? {
 
   first = try @byte_at(offset)
   if first < 0x80 { return (Char(first), 1) }
-  (char, size) = @text.decode_char(offset) else panic("a cursor's text is UTF-8")
+  (char, size) = @text.bytes.decode_char(offset) else panic("a character starts here")
   @looked = max(@looked, offset + size)
   (char, size)
 }
@@ -211,7 +211,7 @@ internal data Scan<Token: Owned, State: Owned> {
 
 // Scans the token that `text` starts with. The size is 0 if the scanner didn't advance.
 internal fn scan_one<Token: Owned, State: Owned>(
-  text: [u8],
+  text: Str,
   state: State,
   scanner: Scanner<Token, State>,
 ) -> Scan<Token, State> {
@@ -231,7 +231,9 @@ internal spec fn scans_as<Token: Owned, State: Owned>(
   scanner: Scanner<Token, State>,
   scan: Scan<Token, State>,
 ) -> Bool {
-  scan_one(text, state, scanner) returns _ and identical(scan_one(text, state, scanner), scan)
+  is_utf8(text)
+    and scan_one(text, state, scanner) returns _
+    and identical(scan_one(text, state, scanner), scan)
 }
 
 // Whether two texts agree as far as a scan looked. If it looked past the end of one, they're equal.
@@ -247,7 +249,7 @@ internal spec fn is_only_answer<Token: Owned, State: Owned>(
   scanner: Scanner<Token, State>,
   scan: Scan<Token, State>,
 ) -> Bool {
-  every other: List<u8> {
+  every other: Text {
     if look_the_same(other, text, scan.looked) and scan_one(other, state, scanner) returns again {
       identical(again, scan)
     }

@@ -5,8 +5,15 @@
 // since a leftover character could be cut in two.
 internal type GapText { buffer: Text, gap_start: Size, gap_end: Size }
   where gap_start <= gap_end <= buffer.size
-  claim every offset in @gap_start..@gap_end { @buffer[offset] == ' ' }
-  claim @buffer.is_boundary(@gap_start) and @buffer.is_boundary(@gap_end)
+  claim is_blank_between(@buffer, @gap_start, @gap_end)
+
+spec fn is_blank_between(buffer: Str, start: Int, end: Int) -> Bool {
+  opaque
+
+  buffer.is_boundary(start)
+    and buffer.is_boundary(end)
+    and every offset in start..end { buffer[offset] == ' ' }
+}
 
 internal spec fn GapText.bytes(self) -> [u8] {
   @buffer.bytes[..@gap_start] + @buffer.bytes[@gap_end..]

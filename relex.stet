@@ -109,7 +109,7 @@ pub fn Document.new(
     invariant ending(text.bytes, old initial_state, scanner)
       == ending(text.bytes[position..], tokens.state_at(tokens.count()), scanner)
 
-    scan = scan_one(text.bytes[position..], tokens.state(tokens.count()), scanner)
+    scan = scan_one(text[position..], tokens.state(tokens.count()), scanner)
     if scan.size == 0 { fail Stalled { position } }
     position += scan.size
     tokens.push(scan)

@@ -10,7 +10,7 @@ type Rescan<Token: Owned, State: Owned> { scans: List<Scan<Token, State>>, kept_
 // end as it was before, so that's how the two are lined up.
 fn rescan<Token: Owned + Copy, State: Owned + Copy + Equal>(
   tokens: TokenList<Token, State>,
-  text: [u8],
+  text: Str,
   untouched: Size,
   scanner: Scanner<Token, State>,
 ) -> Rescan<Token, State> fails Stalled {
@@ -55,11 +55,14 @@ fn rescan<Token: Owned + Copy, State: Owned + Copy + Equal>(
     invariant tokens.gap() <= kept_from <= tokens.count()
     invariant remaining >= 0 and total_size(scans, scans.size) + remaining == text.size
     invariant are_scanned(scans, tokens, text, scanner)
-    invariant ending(text, tokens.state_at(tokens.gap()), scanner)
-      == ending(text[text.size - remaining..], state_after(scans, scans.size, tokens), scanner)
+    invariant ending(text, tokens.state_at(tokens.gap()), scanner) == ending(
+      text.bytes[text.size - remaining..],
+      state_after(scans, scans.size, tokens),
+      scanner,
+    )
     invariant if remaining > 0 {
       is_next_scan<Token, State>(
-        text[text.size - remaining..],
+        text.bytes[text.size - remaining..],
         state_after(scans, scans.size, tokens),
         text,
         tokens.state_at(tokens.gap()),

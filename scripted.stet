@@ -53,7 +53,7 @@ pub fn token_is_as_recorded(script: Script, state: Int, text: Str) -> Scan<Int, 
 
   claim result.size == (end.marked_end else end.position) and result.looked == end.looked
 
-  scan_one(text.bytes, state, (from, edit cursor) => script.scan(from, edit cursor))
+  scan_one(text, state, (from, edit cursor) => script.scan(from, edit cursor))
 }
 
 fn Script.outcome(self, label: Label?) -> (Int, Int) {

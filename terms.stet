@@ -103,7 +103,7 @@ internal spec fn ending<Token: Owned, State: Owned>(
   decreases text.size
 
   if text.is_empty() { return :finishes }
-  if scan_one(text, state, scanner) returns scan {
+  if is_utf8(text) and scan_one(text, state, scanner) returns scan {
     if scan.size == 0 { return :stalls(text.size) }
     return ending(text[scan.size..], scan.next_state, scanner)
   }
