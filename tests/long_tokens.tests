@@ -23,3 +23,13 @@ test "a scanner can look at what it has consumed after every character" {
 
   expect ends == [long_text().size, 2 * long_text().size]
 }
+
+test "a scanner can peek at every character of a token before it consumes any" {
+  ends = ends_of((edit cursor) => {
+    var ahead = 0
+    while cursor.peek(ahead) != 'D' { ahead += 1 }
+    for _ in 0..ahead + 2 { cursor.next() }
+  })
+
+  expect ends == [long_text().size, 2 * long_text().size]
+}
