@@ -33,3 +33,34 @@ test "a scanner can peek at every character of a token before it consumes any" {
 
   expect ends == [long_text().size, 2 * long_text().size]
 }
+
+// Where a scanner peeks at each step of its way through a token.
+type Order = forwards | backwards | three_at_a_time | beside_the_start | scattered
+
+fn Order.aheads(self, step: Int, count: Int) -> List<Size> {
+  match self {
+    :forwards => [step]
+    :backwards => [count - step]
+    :three_at_a_time => [step, step + 1, step + 2]
+    :beside_the_start => [step, 0, 1]
+    :scattered => [step * 61_803 % count]
+  }
+}
+
+test "a scanner can peek through a long token in any order, and past the end" {
+  order = each(Order.all)
+  chars = long_text().char_list()
+  document = Document<Bool, Int>.new(long_text(), 0, (state, edit cursor) => {
+    var is_right = true
+    for step in 0..chars.size {
+      for ahead in order.aheads(step, chars.size) {
+        if cursor.peek(ahead) != chars.get(ahead) { is_right = false }
+      }
+    }
+
+    cursor.eat_while(_ => true)
+    (is_right, state)
+  })
+
+  expect document.spans().map(span => span.token) == [true]
+}
