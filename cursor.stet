@@ -2,6 +2,9 @@
 
 import cost
 
+// In characters. Most scanners never peek this far, and so allocate nothing.
+const milestone_spacing = 16
+
 // A scanner's view of the text, from the start of the token that it's reading. Every read is
 // recorded, so that the token is scanned again if an edit touches anything that it depended on.
 //
@@ -11,10 +14,16 @@ pub unique type Cursor {
   text: Str,  // This runs from the token's start to the document's end.
   position: Size = 0,
   marked_end: Size? = none,
-  looked: Size = 0,  // The end of the text counts as one more byte.
+  looked: Size = 0,             // The end of the text counts as one more byte.
+  milestones: List<Size> = [],  // The offsets of evenly spaced characters that peeks have passed.
+  milestones_from: Size = 0,    // The position that those are counted from.
 }
   claim (@marked_end else 0) <= @position <= @text.size
   claim @position <= @looked <= @text.size + 1
+  claim every index, offset in @milestones {
+    offset <= @text.size
+      and offset == skip_chars(@text, @milestones_from, (index + 1) * milestone_spacing)
+  }
 
   // No call takes back what was recorded, or goes backwards.
   claim every method {
@@ -39,7 +48,8 @@ pub fn Cursor.is_at_end(edit self) -> Bool {
 }
 
 // Returns the next character without consuming it, or none at the end of the text. `peek(1)` is the
-// one after that, and so on. It has to step over those between, so to look far, use `mark_end`.
+// one after that, and so on. It has to step over those between, but peeks from one position share
+// that work.
 pub fn Cursor.peek(edit self, ahead: Size = 0) -> Char? {
   spec target = skip_chars(old @text, old @position, ahead)
 
@@ -47,12 +57,27 @@ pub fn Cursor.peek(edit self, ahead: Size = 0) -> Char? {
   claim @looked == max(old @looked, char_end(@text, target))
   claim cost.steps() <= 8 * (1 + ahead)
 
-  var offset = @position
-  for done in 0..ahead {
+  if @milestones_from != @position {
+    @milestones.clear()
+    @milestones_from = @position
+  }
+
+  passed = min(ahead / milestone_spacing, @milestones.size)
+  var offset = if passed == 0 { @position } else { @milestones[passed - 1] }
+  proof skips_add_up(
+    @text,
+    @position,
+    passed * milestone_spacing,
+    ahead - passed * milestone_spacing,
+  )
+  for done in passed * milestone_spacing..ahead {
     invariant offset <= @text.size and skip_chars(@text, offset, ahead - done) == target
+    invariant offset == skip_chars(@text, @position, done)
     invariant old @looked <= @looked <= max(old @looked, offset)
 
+    proof skips_add_up(@text, @position, done, 1)
     offset += (try @char_at(offset)).1
+    if done + 1 == (@milestones.size + 1) * milestone_spacing { @milestones.push(offset) }
   }
 
   (try @char_at(offset)).0
@@ -186,6 +211,17 @@ internal spec fn skip_chars(text: [u8], offset: Int, count: Int) -> Int {
 
   if count <= 0 or offset >= text.size { return offset }
   skip_chars(text, char_end(text, offset), count - 1)
+}
+
+proof fn skips_add_up(text: [u8], offset: Int, first: Int, second: Int) {
+  require first >= 0, second >= 0
+  decreases first
+  claim skip_chars(text, skip_chars(text, offset, first), second)
+    == skip_chars(text, offset, first + second)
+
+  if first > 0 and offset < text.size {
+    skips_add_up(text, char_end(text, offset), first - 1, second)
+  }
 }
 
 // How far a comparison has to look: to the first difference, or else to the end of `expected`.

@@ -50,6 +50,25 @@ test "peeking counts characters, and consumes nothing" {
   expect outcome("abc", [:is_at(:word)]) == ("true|", 0, 2)
 }
 
+test "far peeks are right as the cursor moves, and record just what they passed" (peeks: [u8]) {
+  text = "aé🙂b".repeat(40)
+  chars = text.char_list()
+  scan = scan_one(text, 0, (_, edit cursor) => {
+    var answers = List<Char?>()
+    for index, ahead in peeks {
+      answers.push(cursor.peek(ahead))
+      if index % 3 == 2 { cursor.next() }
+    }
+
+    (answers, 0)
+  })
+
+  targets = List.filled_by(peeks.size, index => index / 3 + peeks[index])
+  expect scan.token == targets.map(target => chars.get(target))
+  seen = (text + "$").first_chars((targets.max() else -1) + 1).size
+  expect scan.looked == seen
+}
+
 test "finding the end of the text counts as looking one byte past it" {
   read = each(Read.peek(0), :peek(3), :next, :is_at_end, :is_at(:word), :eat(:word), :eat_letters)
   scan = scan_with("a", [:next, read])

@@ -74,7 +74,7 @@ refused "reads ahead through a copy" 'var other = copy cursor; _ = other.peek(1)
 refused "swaps in a cursor of its own" 'cursor = Cursor { text: "a".bytes }' private-field
 refused "prints the cursor" '_ = "{cursor}"' not-printable
 refused "compares cursors" '_ = cursor == cursor' not-comparable
-for field in text position marked_end looked; do
+for field in text position marked_end looked milestones milestones_from; do
   refused "reads the cursor's $field" "_ = cursor.$field" private-field
 done
 
