@@ -93,4 +93,10 @@ if [ "$found" != "$expected" ]; then
   complain "The cursor's calls are now: $found. Give each a Step in scripted.stet, and list it:"
 fi
 
+# So could a new field, which the list above wouldn't have.
+stet doc relex.stet > "$folder/report"
+if ! grep -qx 'pub unique type Cursor { … }' "$folder/report"; then
+  complain "The cursor should have no public field:"
+fi
+
 exit $status
