@@ -46,12 +46,15 @@ internal fn Script.scan(self, state: Int, edit cursor: Cursor) -> (Int, Int) {
   @outcome(label)
 }
 
-// A token ends at the last mark, or else after all that was consumed. It keeps just the lookahead
-// that its cursor recorded, since any more would have it rescanned for nothing.
+// A token and the next state are what the scanner returned. The token ends at the last mark, or
+// else after all that was consumed. It keeps just the lookahead that its cursor recorded, since any
+// more would have it rescanned for nothing.
 pub fn token_is_as_recorded(script: Script, state: Int, text: Str) -> Scan<Int, Int> {
-  spec end = run(script, state, text.bytes, no_progress(), script.steps.size).progress
+  spec end = run(script, state, text.bytes, no_progress(), script.steps.size)
 
-  claim result.size == (end.marked_end else end.position) and result.looked == end.looked
+  claim (result.token, result.next_state) == script.outcome(end.label)
+  claim result.size == (end.progress.marked_end else end.progress.position)
+  claim result.looked == end.progress.looked
 
   scan_one(text, state, (from, edit cursor) => script.scan(from, edit cursor))
 }
