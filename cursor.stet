@@ -20,8 +20,9 @@ pub unique type Cursor {
 }
   claim (@marked_end else 0) <= @position <= @text.size
   claim @position <= @looked <= @text.size + 1
+  claim @text.is_boundary(@position) and @text.is_boundary(@marked_end else 0)
   claim every index, offset in @milestones {
-    offset <= @text.size
+    @text.is_boundary(offset)
       and offset == skip_chars(@text, @milestones_from, (index + 1) * milestone_spacing)
   }
 
@@ -71,7 +72,7 @@ pub fn Cursor.peek(edit self, ahead: Size = 0) -> Char? {
     ahead - passed * milestone_spacing,
   )
   for done in passed * milestone_spacing..ahead {
-    invariant offset <= @text.size and skip_chars(@text, offset, ahead - done) == target
+    invariant @text.is_boundary(offset) and skip_chars(@text, offset, ahead - done) == target
     invariant offset == skip_chars(@text, @position, done)
     invariant old @looked <= @looked <= max(old @looked, offset)
 
@@ -120,6 +121,7 @@ pub fn Cursor.eat(edit self, expected: Str) -> ignorable Bool {
   claim cost.steps() <= 8 + expected.size
 
   if not @is_at(expected) { return false }
+  proof utf8_match(@text, expected, @position)
   @position += expected.size
   true
 }
@@ -167,7 +169,8 @@ fn Cursor.byte_at(edit self, offset: Size) -> u8? {
 
 // Returns a character, and its size in bytes.
 inline fn Cursor.char_at(edit self, offset: Size) -> (Char, Size)? {
-  proved require offset <= @text.size
+  proved require @text.is_boundary(offset)
+  claim if result is some((_, size)) { @text.is_boundary(offset + size) }
   claim (result is none) == (offset == @text.size)
   claim if result is some((char, size)) {
     char_in(@text, offset) == char and offset + size == char_end(@text, offset) <= @text.size
@@ -175,6 +178,7 @@ inline fn Cursor.char_at(edit self, offset: Size) -> (Char, Size)? {
 
   claim @looked == max(old @looked, char_end(@text, offset))
 
+  proof char_is_whole(@text, offset)
   first = try @byte_at(offset)
   if first < 0x80 { return (Char(first), 1) }
   (char, size) = @text.bytes.decode_char(offset) else panic("a character starts here")
@@ -211,6 +215,18 @@ internal spec fn skip_chars(text: [u8], offset: Int, count: Int) -> Int {
 
   if count <= 0 or offset >= text.size { return offset }
   skip_chars(text, char_end(text, offset), count - 1)
+}
+
+proof fn char_is_whole(text: Str, offset: Int) {
+  require text.is_boundary(offset)
+  claim if offset < text.size {
+    utf8_whole(text, offset) and text.is_boundary(char_end(text, offset))
+  }
+
+  if offset < text.size {
+    utf8_chars_cut(text, offset)
+    utf8_rest(text.bytes[offset..])
+  }
 }
 
 proof fn skips_add_up(text: [u8], offset: Int, first: Int, second: Int) {

@@ -55,6 +55,7 @@ pub fn token_is_as_recorded(script: Script, state: Int, text: Str) -> Scan<Int, 
   claim (result.token, result.next_state) == script.outcome(end.label)
   claim result.size == (end.progress.marked_end else end.progress.position)
   claim result.looked == end.progress.looked
+  claim text.is_boundary(result.size)
 
   scan_one(text, state, (from, edit cursor) => script.scan(from, edit cursor))
 }
@@ -69,6 +70,9 @@ fn take_step(step: Step, edit cursor: Cursor) -> Label? {
 
   claim cursor.bytes() == (old cursor).bytes()
   claim result == expected.label and cursor.progress() == expected.progress
+
+  // No call of the cursor panics, whatever came before it.
+  claim never panics
 
   match step {
     :is_at_end(labels) => labels.get(cursor.is_at_end())
