@@ -23,6 +23,7 @@ fn describe_change<Token: Owned + Copy + Equal, State: Owned>(
   claim scans.size - result.inserted.size == kept_from - gap_index - result.removed
   claim tokens.start_at(result.first) <= edit_start
   claim tokens.remaining_at(result.first + result.removed) <= untouched
+  claim is_smallest(result, tokens, edit_start, tokens.text_size() - untouched)
   claim every index in gap_index..result.first {
     tokens.scan_at(index).token == scans[index - gap_index].token
   }

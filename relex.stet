@@ -153,6 +153,9 @@ pub fn Document.replace(
       and was.tokens.start_at(result.first + result.removed) >= end
   }
 
+  // And it holds no more tokens than it has to.
+  claim if succeeds { is_smallest(result, was.tokens, start, end) }
+
   // The scanner is first run at the earliest token that looked at the edit, and after that only
   // where its last token ended.
   claim before scan_one<Token, State>(text, state, _) {

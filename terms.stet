@@ -47,6 +47,35 @@ spec fn is_change_between<Token: Owned + Equal, State: Owned>(
     }
 }
 
+// Whether a change can't be made smaller. It could if it began or ended by replacing a token with
+// the same one, in text that the edit from `start` up to `end` left alone.
+spec fn is_smallest<Token: Owned + Equal, State: Owned>(
+  change: Change<Token>,
+  was: TokenList<Token, State>,
+  start: Int,
+  end: Int,
+) -> Bool {
+  require change.first + change.removed <= was.count()
+
+  if change.removed == 0 or change.inserted.is_empty() { return true }
+  last = change.first + change.removed - 1
+  not (was.start_at(change.first + 1) <= start and is_like(change.inserted[0], was, change.first))
+    and not (was.start_at(last) >= end
+      and is_like(change.inserted[change.inserted.size - 1], was, last))
+}
+
+// Whether a span has the same value and size as a token.
+spec fn is_like<Token: Owned + Equal, State: Owned>(
+  span: Span<Token>,
+  tokens: TokenList<Token, State>,
+  index: Int,
+) -> Bool {
+  require 0 <= index < tokens.count()
+
+  span.token == tokens.scan_at(index).token
+    and span.end - span.start == tokens.start_at(index + 1) - tokens.start_at(index)
+}
+
 // Whether a token is what the scanner returns at its start, in the state that the last one left.
 spec fn is_scanned<Token: Owned, State: Owned>(
   tokens: TokenList<Token, State>,
