@@ -13,3 +13,11 @@ test "only the edited speech is checked again" {
     "  speech at 14: fine",
   ]
 }
+
+fn passages(text: Str) -> List<Passage> {
+  Document<Token, Bool>.new(text, false, scan).spans().map(span => span.token.passage)
+}
+
+test "a scene heading is found after two blank lines" {
+  expect passages("The kettle boils.\n\n\nEXT. YARD\n") == [:action, :scene_heading]
+}
