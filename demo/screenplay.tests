@@ -21,3 +21,12 @@ fn passages(text: Str) -> List<Passage> {
 test "a scene heading is found after two blank lines" {
   expect passages("The kettle boils.\n\n\nEXT. YARD\n") == [:action, :scene_heading]
 }
+
+test "the passages are the same however the blank lines are written" {
+  newline = each("\n", "\r\n")
+  blank_line = each("", " \t") + newline
+  gap = newline + blank_line.repeat(each(1..=4))
+  body = ["INT. KITCHEN", "ADA{newline}Tea?", "It boils.{newline}ADA waits.", "  BOB"].join(gap)
+  text = blank_line.repeat(each(0..=2)) + body + gap.repeat(each(0, 1))
+  expect passages(text) == [:scene_heading, :speech, :action, :speech]
+}
