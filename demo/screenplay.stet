@@ -7,19 +7,31 @@ type Passage = scene_heading | action | speech
 data Token { passage: Passage, is_in_scene: Bool }
 
 fn scan(was_in_scene: Bool, edit cursor: Cursor) -> (Token, Bool) {
+  cursor.eat_while(char => char.is_space())  // The script may begin with blank lines.
   cursor.eat_while(char => char != '\n')
-  first_line = cursor.consumed()
+  first_line = cursor.consumed().trim()
   passage: Passage = if first_line.starts_with("INT.") or first_line.starts_with("EXT.") {
     :scene_heading
-  } else if not first_line.is_blank() and first_line == first_line.upper_ascii() {
+  } else if not first_line.is_empty() and first_line == first_line.upper_ascii() {
     :speech
   } else {
     :action
   }
 
-  while not cursor.eat("\n\n") and cursor.next() is not none {}
+  finish_passage(edit cursor)
   is_in_scene = was_in_scene or passage == :scene_heading
   (Token { passage, is_in_scene }, is_in_scene)
+}
+
+// From the end of a line, consumes the rest of its passage, and all the blank lines after that.
+fn finish_passage(edit cursor: Cursor) {
+  while cursor.eat("\n") {
+    cursor.eat_while(char => char is ' ' | '\t' | '\r')
+    if cursor.is_at("\n") { break }
+    cursor.eat_while(char => char != '\n')
+  }
+
+  cursor.eat_while(char => char.is_space())
 }
 
 fn problem(token: Token, text: Str) -> Str? {
