@@ -59,7 +59,7 @@ A scanner takes a state and a cursor, consumes at least one character, and retur
 | `mark_end()` | Ends the token here, so that what's consumed afterwards is only lookahead. |
 
 - **Pass the same scanner to every call on a document.** relex can't tell if you don't. To change languages or settings, make a new document.
-- **Equal states have to scan alike,** which only needs thought if you define your own `==`.
+- **Equal states have to scan alike,** or old tokens are kept where a full scan would give others. `==` ignores the order of a Map or a Set, the sign of a float's zero, and whatever your own `==` leaves out. So if the order matters, as for open tags, keep it in a List. Likewise, a token that's `==` to the old one may be left out of a change.
 - **Keep states small,** since each token stores one. Share a large one as a `Frozen`. Leave out line numbers and other counts, or an edit will change every later state, and be rescanned to the end.
 
 ## Speed

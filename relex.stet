@@ -74,7 +74,8 @@ InvalidEdit is Shown {
   }
 }
 
-// A text and its tokens. Pass the same scanner to every call on one document.
+// A text and its tokens. Pass the same scanner to every call on one document. States that are `==`
+// have to scan alike, so a scanner mustn't depend on the order of a Map or a Set in its state.
 pub type Document<Token: Owned + Copy + Equal, State: Owned + Copy + Equal> {
   content: GapText,
   tokens: TokenList<Token, State>,
