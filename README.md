@@ -65,22 +65,24 @@ A scanner takes a state and a cursor, consumes at least one character, and retur
 ## Speed
 An edit costs the rescanning, plus the distance from the last edit, since the text and the tokens are kept in gap buffers. Opening a comment may rescan to the end. A token that looked far ahead, such as an unclosed quote, makes each edit in its view rescan from that token.
 
+A cursor call doesn't get slower as a token gets longer. `peek(ahead)` has to step over the characters between, but peeks from one position share that work. It starts again once you consume, so to look far ahead as you go, use `mark_end`.
+
 test/large.stet uses 10 MB of text with 4.6 million tokens. A full scan takes about 200 ms, a keystroke under 1 µs, and an edit at a random place about 7 ms. The first jump across half of the text takes about 85 ms.
 
 ## What's proved
-The proofs use Int for your tokens and states, so they say nothing about an `==` of your own. They cover calls that return, and don't rule out a panic or a scanner that loops forever.
+The proofs use Int for your tokens and states, so they say nothing about an `==` of your own. Unless one says otherwise, they cover calls that return, and don't rule out a panic or a scanner that loops forever.
 
 **For any scanner:**
-- Applying a change to the old tokens gives the new ones, and no token that an edit reached into is left out of it.
+- Applying a change to the old tokens gives the new ones, and no token that an edit reached into is left out of it. It's as small as that allows: it never begins or ends by replacing a token that's clear of the edit with an equal one of the same size.
 - An edit is refused as invalid exactly when its range is. Any refusal leaves the text and the tokens as they were.
 - `new` fails exactly when a plain scan stalls, and says where.
 - An accepted edit replaces just its range. No token is empty, and they cover the text with no gap or overlap. `get`, `spans`, `spans_in` and `index_at` agree with one another.
 - `replace` first runs the scanner at the earliest token that looked at the edit, and after that only where its last token ended. It never runs it at an old boundary, at or beyond the edit's end, in an equal state. This leaves out a scanner that makes documents of its own.
 
-**For the cursor:** what each call returns, what it consumes, and exactly how far it records having looked. For `eat_while`, that's with a test that depends only on its character.
+**For the cursor:** what each call returns, what it consumes, and exactly how far it records having looked. A call never panics, and its work is limited by what it consumes or is asked to look at. For `eat_while`, that's with a test that depends only on its character.
 
 **For any scanner that does nothing but make the cursor's calls:**
-- A token ends at the last mark, or else after what was consumed, and keeps just the lookahead that the cursor recorded.
+- A token and the next state are what the scanner returned. The token ends between characters, at the last mark or else after what was consumed, and keeps just the lookahead that the cursor recorded.
 - The scanner's answer depends only on its state and on the text that the cursor recorded.
 - After any edits, the tokens, their positions and the final state match a full scan.
 - A valid edit is refused exactly when a full scan of the edited text would stall, and with the same position.
@@ -88,9 +90,11 @@ The proofs use Int for your tokens and states, so they say nothing about an `==`
 Those are proved of every script of calls in which each answer chooses what comes next (scripted.stet). The last two are also proved of any other scanner, provided that its answer depends only on its state and on what was recorded. That your scanner can do no more than a script isn't proved. It rests on the compiler, which refuses one that copies the cursor, reads its fields, changes a variable outside itself or uses a port.
 
 ## What's only tested
-- test/misuse.sh checks that the compiler refuses those scanners, and that the cursor has no call that the proof leaves out.
-- tests/model.tests makes up edits and scanners, which use every cursor call, and compares each result with a plain full scan. Beyond what's proved, it checks that nothing panics, that a change is as small as it can be, that tokens end between characters, and which reason an `InvalidEdit` gives. Its tokens have their own `==`, and one of its `eat_while` tests keeps a count.
+- test/misuse.sh checks that the compiler refuses those scanners, and that the cursor has no public field, and no call that the proof leaves out.
+- tests/model.tests makes up edits and scanners, which use every cursor call, and compares each result with a plain full scan. Beyond what's proved, it checks that no call on a document panics, and which reason an `InvalidEdit` gives. Its tokens have their own `==`, and one of its `eat_while` tests keeps a count.
+- tests/own_types.tests has tokens and states that hold a Text, a float, a List and a Set, and a scanner that makes documents of its own.
+- tests/long_tokens.tests checks that peeks share their work, in tokens of 1 MB.
 - test/large.stet checks that typing in a large text is far cheaper than scanning it. Other tests cover the failures' messages and the demos.
 
 ## What's checked at run time
-The text is checked to be valid UTF-8 as it's read. Positions are checked for overflow, and the arguments of `slice` and `Change.apply` for being in range. Each of those panics if it fails.
+Positions are checked for overflow and for being between characters, and the arguments of `slice` and `Change.apply` for being in range. Each of those panics if it fails.

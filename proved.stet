@@ -1,4 +1,7 @@
 // Laws about several calls. This file is only here for its proofs, and users can't import it.
+//
+// Nothing may call a pub law that takes a scanner. The prover would then cover only the scanners
+// that its callers pass.
 import ./cursor { depends_only_on_what_it_saw }
 import ./relex {
   Document, InvalidEdit, Scanner, Stalled, agrees_with_full_scan, plain_scan_finishes,
@@ -35,8 +38,6 @@ pub data Edit { start: Int, end: Int, inserted: Text }
 
 // After any edits, the tokens and their positions match a full scan. An edit along the way is only
 // refused if its range is invalid, or if a full scan of the edited text would stall.
-//
-// Nothing may call this. The prover would then cover only the scanners that its callers pass.
 pub fn edits_match_full_scan(
   text: Str,
   initial_state: Int,
