@@ -121,7 +121,6 @@ pub fn Cursor.eat(edit self, expected: Str) -> ignorable Bool {
   claim cost.steps() <= 8 + expected.size
 
   if not @is_at(expected) { return false }
-  proof utf8_match(@text, expected, @position)
   @position += expected.size
   true
 }

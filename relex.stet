@@ -188,10 +188,13 @@ pub fn Document.replace(
   change = describe_change(@tokens, scans, kept_from, start, untouched, shift)
   @tokens.replace(kept_from, scans)
 
-  // The tokens are the old ones before the restart, the new scans, and the old ones that were
-  // rejoined.
+  // The tokens are the old ones before the restart,
   prove every index in 0..first { @has_carried_over(index, was, index) }
+
+  // then the new scans,
   prove every index in first..@tokens.gap() { is_scanned(@tokens, index, @bytes(), scanner) }
+
+  // and then the old ones that were rejoined.
   prove every index in @tokens.gap()..@token_count() {
     @has_carried_over(index, was, index - @token_count() + was.token_count())
   }

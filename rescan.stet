@@ -52,8 +52,9 @@ fn rescan<Token: Owned + Copy, State: Owned + Copy + Equal>(
   proof starts_rise(tokens)
   var scans = List<Scan<Token, State>>(), remaining = text.size, kept_from = tokens.gap()
   while remaining > 0 {
-    invariant tokens.gap() <= kept_from <= tokens.count()
     invariant remaining >= 0 and total_size(scans, scans.size) + remaining == text.size
+
+    // The scans so far are the start of a plain scan from the gap.
     invariant are_scanned(scans, tokens, text, scanner)
     invariant ending(text, tokens.state_at(tokens.gap()), scanner) == ending(
       text.bytes[text.size - remaining..],
