@@ -79,7 +79,7 @@ The proofs use Int for your tokens and states, so they say nothing about an `==`
 - An accepted edit replaces just its range. No token is empty, and they cover the text with no gap or overlap. `get`, `spans`, `spans_in` and `index_at` agree with one another.
 - `replace` first runs the scanner at the earliest token that looked at the edit, and after that only where its last token ended. It never runs it at an old boundary, at or beyond the edit's end, in an equal state. This leaves out a scanner that makes documents of its own.
 
-**For the cursor:** what each call returns, what it consumes, and exactly how far it records having looked. A call never panics, and its work is limited by what it consumes or is asked to look at. For `eat_while`, that's with a test that depends only on its character.
+**For the cursor:** what each call returns, what it consumes, and exactly how far it records having looked. A call never panics. For `eat_while`, that's with a test that depends only on its character.
 
 **For any scanner that does nothing but make the cursor's calls:**
 - A token and the next state are what the scanner returned. The token ends between characters, at the last mark or else after what was consumed, and keeps just the lookahead that the cursor recorded.
@@ -93,7 +93,7 @@ Those are proved of every script of calls in which each answer chooses what come
 - test/misuse.sh checks that the compiler refuses those scanners, and that the cursor has no public field, and no call that the proof leaves out.
 - tests/model.tests makes up edits and scanners, which use every cursor call, and compares each result with a plain full scan. Beyond what's proved, it checks that no call on a document panics, and which reason an `InvalidEdit` gives. Its tokens have their own `==`, and one of its `eat_while` tests keeps a count.
 - tests/own_types.tests has tokens and states that hold a Text, a float, a List and a Set, and a scanner that makes documents of its own.
-- tests/long_tokens.tests checks that peeks share their work, in tokens of 1 MB.
+- tests/long_tokens.tests checks that no cursor call slows down in a token of 1 MB, and that peeks share their work.
 - test/large.stet checks that typing in a large text is far cheaper than scanning it. Other tests cover the failures' messages and the demos.
 
 ## What's checked at run time

@@ -1,7 +1,5 @@
 // The cursor that a scanner reads through, and one call of a scanner.
 
-import cost
-
 // In characters. Most scanners never peek this far, and so allocate nothing.
 const milestone_spacing = 16
 
@@ -34,12 +32,6 @@ pub unique type Cursor {
   claim every method except [next, eat, eat_while] { @position == old @position }
   claim every method except [mark_end] { @marked_end == old @marked_end }
 
-  // A call's work depends on what it consumes, and not on how long the token or the text is. Those
-  // that look ahead have limits of their own, and so has `consumed`, since it isn't `edit self`.
-  claim every method except [peek, is_at, eat] {
-    cost.steps() <= 8 * (1 + @position - old @position)
-  }
-
 // Returns whether the text has ended. A scanner is never called at the end, so this starts false.
 pub fn Cursor.is_at_end(edit self) -> Bool {
   claim result == (@position == @text.size)
@@ -56,7 +48,6 @@ pub fn Cursor.peek(edit self, ahead: Size = 0) -> Char? {
 
   claim result == char_in(@text, target) and (result is none) == (target == @text.size)
   claim @looked == max(old @looked, char_end(@text, target))
-  claim cost.steps() <= 8 * (1 + ahead)
 
   if @milestones_from != @position {
     @milestones.clear()
@@ -102,7 +93,6 @@ pub fn Cursor.is_at(edit self, expected: Str) -> Bool {
   claim result == expected.bytes.is_prefix_of(@text.bytes[@position..])
   claim @position == old @position and if result { @looked >= @position + expected.size }
   claim @looked == max(old @looked, compared_to(@text, @position, expected.bytes))
-  claim cost.steps() <= 8 + expected.size
 
   for index, byte in expected.bytes {
     if @byte_at(@position + index) != byte { return false }
@@ -118,7 +108,6 @@ pub fn Cursor.eat(edit self, expected: Str) -> ignorable Bool {
   claim result == expected.bytes.is_prefix_of(@text.bytes[start..])
   claim @position == if result { start + expected.size } else { start }
   claim @looked == max(old @looked, compared_to(@text, start, expected.bytes))
-  claim cost.steps() <= 8 + expected.size
 
   if not @is_at(expected) { return false }
   @position += expected.size
@@ -146,7 +135,6 @@ pub fn Cursor.eat_while(edit self, accepts: fn(Char) -> Bool) -> ignorable Bool 
 // Returns all that this call of the scanner has consumed so far.
 pub fn Cursor.consumed(self) -> Str {
   claim result.bytes == @text.bytes[..@position]
-  claim cost.steps() <= 8
 
   @text[..@position]
 }

@@ -1,12 +1,13 @@
 // A scanner may make a call at each character of a long token. If such a call took longer the
 // further it was into the token, these would run past a test's limit.
 import relex { Cursor, Document }
+import ./calls { make_call, sample_calls }
 
 const line_count = 100_000
 
 fn long_text() -> Text { "déjà vu\n".repeat(line_count) + "END\n" }
 
-// Scans two long tokens, and returns where they end.
+// Scans the long text twice over, and returns where its tokens end.
 fn ends_of(scan: pure fn(edit Cursor) uses nothing) -> List<Int> {
   document = Document<Int, Int>.new(long_text().repeat(2), 0, (state, edit cursor) => {
     scan(edit cursor)
@@ -22,6 +23,18 @@ test "a scanner can look at what it has consumed after every character" {
   })
 
   expect ends == [long_text().size, 2 * long_text().size]
+}
+
+test "a scanner can make any call at every character" {
+  call = each(sample_calls)
+  ends = ends_of((edit cursor) => {
+    while cursor.next() is not none {
+      // make_call would copy what was consumed, which is slow in itself.
+      if call is :consumed { _ = cursor.consumed() } else { _ = make_call(edit cursor, call) }
+    }
+  })
+
+  expect ends == [2 * long_text().size]
 }
 
 test "a scanner can peek at every character of a token before it consumes any" {
