@@ -1,20 +1,22 @@
 # Notes
 
 ## Open questions about the spec
-- **Should a state that holds a Map, a Set or a float be refused?** It's accepted, since the spec asks only for equality. But `==` ignores a Set's order, so a scanner that reads that order keeps stale tokens, and relex can't tell. Requiring `State: Key` would refuse those types when the program is compiled, along with honest uses, such as a Set of declared names.
-- **Is a token "changed" if its text was edited, but its value and position weren't?** Taken as yes, since a checker that skipped it would miss the edit. A token that an edit reaches into is always reported.
-- **Is the boundary exactly at an edit's end "beyond the edit"?** Taken as yes. The cursor reads only forwards, so no token from there on saw the edit.
+- **Where does a rescan start, if a token before the last rescan's stop looked at the next edit?** It could be right at that stop, or at the earliest token from there on that looked at the edit. Taken as the second, since the tokens between didn't see the edit. Both give the same tokens and changes, and the second never scans more.
 
 ## Rules that must always hold
 1. After any edits, my tokens and their positions are those of a full scan, provided that my equal states scan alike.
-2. Applying the reported change to my old tokens, and shifting the later ones, gives the new ones.
-3. An invalid edit, or a scanner that doesn't advance, is refused and changes nothing. No other edit is refused.
+2. Applying the reported changes to my old tokens, one by one in order or all at once, gives the new ones.
+3. Either all of a call's edits are made, or it's refused and nothing changes. It's refused for an invalid edit, for two that overlap, or for a scanner that doesn't advance in the finished text, and for nothing else.
 4. My text is exactly what my edits made it, and every byte of it is in exactly one token.
-5. My scanner can't learn anything about the text, even where it ends, without that being recorded.
-6. My scanner is rerun only from the earliest token that looked at the edit, and only as far as the first old boundary beyond the edit that it reaches in an equal state.
+5. My scanner can't learn anything about the text, even where it ends, without that being recorded. It never sees a partly edited text.
+6. My scanner is rerun only from the earliest token that looked at an edit, but not before where the last rescan stopped, and only as far as the first old boundary beyond the edit that it reaches in an equal state. The boundary at an edit's end is beyond it. A rescan that reaches the following edit's start, even exactly, has to get beyond that one too.
+7. A token whose text was edited is reported, even if its value and position are the same.
+8. Passing the undo list straight back is never refused, and restores my text and tokens.
+9. The cost of a call, and of applying its changes at once, never multiplies the number of edits by the size of the text.
 
 ## Other rules
-- The position in a `Stalled` from `replace` is in the text as it would have been after the edit.
+- A state that holds a Map, a Set or a float is accepted, and making equal states scan alike is my job.
+- The position in a `Stalled` from an edit is in the text as it would have been after all of the call's edits.
 - A range that's invalid in several ways is reported as reversed first, then as outside the text.
 - An edit that leaves the text as it was is still an edit, and reports any token that it reaches into.
 - An edit's ends have to be between characters, but may split a CR LF or a grapheme.
