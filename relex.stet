@@ -178,12 +178,16 @@ pub fn Document.replace(
 
   @tokens.seek_first_affected(start)
   @content.replace(start, end, inserted)
-  @content.move_gap(@tokens.start(@tokens.gap()))
-  Rescan { scans, kept_from } = rescan(@tokens, @content.after_gap(), untouched, scanner) catch e {
+  position = @tokens.start(@tokens.gap())
+  @content.move_gap(position)
+  splices = [Splice { start, end, new_start: start, new_end: start + inserted.size }]
+  rest = @content.after_gap()
+  found = rescan(@tokens, @tokens.gap(), splices, 0, rest, position, scanner) catch e {
     @content.replace(start, start + inserted.size, deleted)
     fail e
   }
 
+  Rescan { scans, kept_from, .. } = take found
   shift = inserted.size - (end - start)
   change = describe_change(@tokens, scans, kept_from, start, untouched, shift)
   @tokens.replace(kept_from, scans)

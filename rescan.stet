@@ -2,119 +2,129 @@
 
 part of relex
 
-// The scans that replace the old tokens from the gap up to index `kept_from`.
-type Rescan<Token: Owned, State: Owned> { scans: List<Scan<Token, State>>, kept_from: Size }
+// An edit's range in the old text, and the range of its new text in the finished one.
+type Splice { start: Size, end: Size, new_start: Size, new_end: Size }
 
-// Scans `text`, which is the edited text from the tokens' gap on, until it rejoins the old tokens.
-// Its last `untouched` bytes come after the edit. An old boundary among those is as far from the
-// end as it was before, so that's how the two are lined up.
+// The scans that replace the old tokens from index `first` up to `kept_from`. They take in the
+// edits from index `first_edit` up to `next_edit`.
+type Rescan<Token: Owned, State: Owned> {
+  first: Size,
+  kept_from: Size,
+  first_edit: Size,
+  next_edit: Size,
+  scans: List<Scan<Token, State>>,
+}
+
+// Scans `text`, which is the finished text from the old token `first` on, until it rejoins the old
+// tokens beyond `first_edit`, and beyond any later edit that it reaches. `restart` is where `text`
+// starts in the finished text.
 fn rescan<Token: Owned + Copy, State: Owned + Copy + Equal>(
   tokens: TokenList<Token, State>,
+  first: Size,
+  splices: [Splice],
+  first_edit: Size,
   text: Str,
-  untouched: Size,
+  restart: Size,
   scanner: Scanner<Token, State>,
 ) -> Rescan<Token, State> fails Stalled {
+  spec first_state = tokens.state_at(first)
+  spec new_size = restart + text.size
+
+  require first <= tokens.count(), first_edit < splices.size
+  proved require are_in_order(splices, tokens.text_size(), new_size)
+  proved require tokens.start_at(first) <= splices[first_edit].start
+  proved require restart == tokens.start_at(first) + shift_of(splices, first_edit)
   claim if succeeds {
-    tokens.gap() <= result.kept_from <= tokens.count()
-      and tokens.remaining_at(result.kept_from) <= untouched
-      and total_size(result.scans, result.scans.size) + tokens.remaining_at(result.kept_from)
-        == text.size
-      and every scan in result.scans { 0 < scan.size <= scan.looked }
+    result.first == first and result.first_edit == first_edit and result.fits(tokens, splices)
   }
 
-  claim if succeeds { are_scanned(result.scans, tokens, text, scanner) }
+  claim if succeeds { are_scanned(result.scans, first_state, text, scanner) }
   claim if succeeds and result.kept_from < tokens.count() {
-    tokens.state_at(result.kept_from) == state_after(result.scans, result.scans.size, tokens)
+    tokens.state_at(result.kept_from) == state_after(result.scans, result.scans.size, first_state)
   }
 
   claim if fails Stalled(stall) {
-    ending(text, tokens.state_at(tokens.gap()), scanner)
-      == :stalls(tokens.start_at(tokens.gap()) + text.size - stall.position)
+    ending(text, first_state, scanner) == :stalls(new_size - stall.position)
+  }
+
+  claim before scan_one<Token, State>(rest, state, _) {
+    is_next_scan<Token, State>(rest, state, text, first_state)
   }
 
   // It makes no scan from a place where it could have stopped.
+  claim before scan_one<Token, State>(rest, state, _) {
+    not could_rejoin(tokens, splices, first_edit, new_size - rest.size, state)
+  }
+
   claim if succeeds {
     every done in 0..result.scans.size {
-      not could_rejoin(result.scans, done, tokens, text.size, untouched)
-    }
-  }
-
-  claim before scan_one<Token, State>(rest, state, _) {
-    is_next_scan<Token, State>(rest, state, text, tokens.state_at(tokens.gap()))
-  }
-
-  claim before scan_one<Token, State>(rest, state, _) {
-    rest.size > untouched or every index in tokens.gap()..=tokens.count() {
-      if tokens.remaining_at(index) == rest.size { tokens.state_at(index) != state }
+      position = restart + total_size(result.scans, done)
+      state = state_after(result.scans, done, first_state)
+      not could_rejoin(tokens, splices, first_edit, position, state)
     }
   }
 
   proof starts_rise(tokens)
-  var scans = List<Scan<Token, State>>(), remaining = text.size, kept_from = tokens.gap()
-  while remaining > 0 {
-    invariant remaining >= 0 and total_size(scans, scans.size) + remaining == text.size
+  var scans = List<Scan<Token, State>>(), offset = 0
+  var kept_from = first, next_edit = first_edit + 1
+  while offset < text.size {
+    invariant offset == total_size(scans, scans.size) <= text.size
 
-    // The scans so far are the start of a plain scan from the gap.
-    invariant are_scanned(scans, tokens, text, scanner)
-    invariant ending(text, tokens.state_at(tokens.gap()), scanner) == ending(
-      text.bytes[text.size - remaining..],
-      state_after(scans, scans.size, tokens),
-      scanner,
-    )
-    invariant if remaining > 0 {
+    // The scans so far are the start of a plain scan from the restart.
+    invariant are_scanned(scans, first_state, text, scanner)
+    invariant ending(text, first_state, scanner)
+      == ending(text.bytes[offset..], state_after(scans, scans.size, first_state), scanner)
+    invariant if offset < text.size {
       is_next_scan<Token, State>(
-        text.bytes[text.size - remaining..],
-        state_after(scans, scans.size, tokens),
+        text.bytes[offset..],
+        state_after(scans, scans.size, first_state),
         text,
-        tokens.state_at(tokens.gap()),
+        first_state,
       )
     }
 
     state: read State = if scans.last() is some(last) {
       last.next_state
     } else {
-      tokens.state(tokens.gap())
+      tokens.state(first)
     }
 
-    if remaining <= untouched {
-      while tokens.remaining(kept_from) > remaining {
-        invariant every index in tokens.gap()..kept_from { tokens.remaining_at(index) > remaining }
+    position = restart + offset
+    while next_edit < splices.size and splices[next_edit].new_start <= position { next_edit += 1 }
 
-        kept_from += 1
-      }
+    reached = splices[next_edit - 1]
+    if position >= reached.new_end {
+      old_position = reached.end + (position - reached.new_end)
+      while tokens.start(kept_from) < old_position { kept_from += 1 }
 
-      if tokens.remaining(kept_from) == remaining and tokens.state(kept_from) == state {
-        return Rescan { scans, kept_from }
+      if tokens.start(kept_from) == old_position and tokens.state(kept_from) == state {
+        return Rescan { first, kept_from, first_edit, next_edit, scans }
       }
     }
 
-    offset = text.size - remaining
     scan = scan_one(text[offset..], state, scanner)
-    if scan.size == 0 {
-      fail Stalled { position: tokens.start(tokens.gap()) + offset }
-    }
-
-    remaining -= scan.size
+    if scan.size == 0 { fail Stalled { position } }
+    offset += scan.size
     scans.push(scan)
   }
 
-  Rescan { scans, kept_from: tokens.count() }
+  Rescan { first, kept_from: tokens.count(), first_edit, next_edit: splices.size, scans }
 }
 
 // The state after the first `count` new scans.
 spec fn state_after<Token: Owned, State: Owned>(
   scans: [Scan<Token, State>],
   count: Int,
-  tokens: TokenList<Token, State>,
+  first_state: State,
 ) -> State {
   require 0 <= count <= scans.size
 
-  if count == 0 { tokens.state_at(tokens.gap()) } else { scans[count - 1].next_state }
+  if count == 0 { first_state } else { scans[count - 1].next_state }
 }
 
 spec fn are_scanned<Token: Owned, State: Owned>(
   scans: [Scan<Token, State>],
-  tokens: TokenList<Token, State>,
+  first_state: State,
   text: [u8],
   scanner: Scanner<Token, State>,
 ) -> Bool {
@@ -122,26 +132,60 @@ spec fn are_scanned<Token: Owned, State: Owned>(
     0 <= total_size(scans, index) <= text.size
       and scans_as(
         text[total_size(scans, index)..],
-        state_after(scans, index, tokens),
+        state_after(scans, index, first_state),
         scanner,
         scan,
       )
   }
 }
 
-// Whether the first `count` new scans end at an old boundary beyond the edit, in an equal state.
-spec fn could_rejoin<Token: Owned, State: Owned + Equal>(
-  scans: [Scan<Token, State>],
-  count: Int,
-  tokens: TokenList<Token, State>,
-  text_size: Int,
-  untouched: Int,
-) -> Bool {
-  require 0 <= count <= scans.size
+// How far the first `count` edits move the text that follows them.
+spec fn shift_of(splices: [Splice], count: Int) -> Int {
+  require 0 <= count <= splices.size
 
-  remaining = text_size - total_size(scans, count)
-  remaining <= untouched and any index in tokens.gap()..=tokens.count() {
-    tokens.remaining_at(index) == remaining
-      and tokens.state_at(index) == state_after(scans, count, tokens)
+  if count == 0 { 0 } else { splices[count - 1].new_end - splices[count - 1].end }
+}
+
+// Whether these are edits in text order that take a text from one size to the other.
+spec fn are_in_order(splices: [Splice], old_size: Int, new_size: Int) -> Bool {
+  new_size == old_size + shift_of(splices, splices.size) and every index, splice in splices {
+    splice.start <= splice.end <= old_size
+      and splice.new_start <= splice.new_end <= new_size
+      and splice.new_start == splice.start + shift_of(splices, index)
+      and every earlier in 0..index {
+        splices[earlier].end <= splice.start and splices[earlier].new_end <= splice.new_start
+      }
   }
+}
+
+// Whether a position in the finished text is an old boundary with an equal state, beyond one of the
+// edits from `first_edit` on and short of the next.
+spec fn could_rejoin<Token: Owned, State: Owned + Equal>(
+  tokens: TokenList<Token, State>,
+  splices: [Splice],
+  first_edit: Size,
+  position: Int,
+  state: State,
+) -> Bool {
+  any reached in first_edit..splices.size {
+    position >= splices[reached].new_end
+      and (reached + 1 == splices.size or position < splices[reached + 1].new_start)
+      and any index in 0..=tokens.count() {
+        tokens.start_at(index) + shift_of(splices, reached + 1) == position
+          and tokens.state_at(index) == state
+      }
+  }
+}
+
+// Whether a rescan starts before its edits and ends beyond them, short of the next, and its scans
+// just fill the room between the old tokens that are kept.
+spec fn Rescan.fits(self, tokens: TokenList<Token, State>, splices: [Splice]) -> Bool {
+  @first <= @kept_from <= tokens.count()
+    and @first_edit < @next_edit <= splices.size
+    and tokens.start_at(@first) <= splices[@first_edit].start
+    and tokens.start_at(@kept_from) >= splices[@next_edit - 1].end
+    and (@next_edit == splices.size or tokens.start_at(@kept_from) < splices[@next_edit].start)
+    and tokens.start_at(@first) + shift_of(splices, @first_edit) + total_size(@scans, @scans.size)
+      == tokens.start_at(@kept_from) + shift_of(splices, @next_edit)
+    and every scan in @scans { 0 < scan.size <= scan.looked }
 }
