@@ -4,7 +4,7 @@
 
 pub module
 
-part rescan, describe, terms
+part edits, rescan, describe, terms
 
 import ./cursor {
   Scan, depends_only_on_what_it_saw, is_only_answer, look_the_same, scan_one, scans_as,
@@ -72,6 +72,24 @@ InvalidEdit is Shown {
       :splits_character => "the edit starts or ends inside a character"
     }
   }
+}
+
+// One of several edits: the text from `start` up to `end` gives way to `text`.
+pub data Edit { start: Int, end: Int, text: Text }
+
+// The edit with this index in the list has a range that can't be replaced.
+pub data InvalidEditAt { index: Size, reason: InvalidEdit }
+
+InvalidEditAt is Shown {
+  fn text(self) -> Text { "edit {@index} is invalid: {@reason}" }
+}
+
+// The edits with these indexes in the list overlap. `earlier` is the one that's first in text
+// order.
+pub data Overlap { earlier: Size, later: Size }
+
+Overlap is Shown {
+  fn text(self) -> Text { "edits {@earlier} and {@later} overlap" }
 }
 
 // A text and its tokens. Pass the same scanner to every call on one document. States that are `==`

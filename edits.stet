@@ -1,0 +1,39 @@
+// Checking a list of edits, and making them in the text.
+
+part of relex
+
+// Returns the edits in text order, or refuses them.
+fn checked_in_order(content: GapText, edits: [Edit]) -> List<Edit> fails InvalidEditAt | Overlap {
+  for index, step in edits {
+    check_range(content, step.start, step.end) catch reason { fail InvalidEditAt { index, reason } }
+  }
+
+  order = text_order(edits)
+  for place in 1..order.size {
+    (earlier, later) = (order[place - 1], order[place])
+    if edits[earlier].end > edits[later].start { fail Overlap { earlier, later } }
+  }
+
+  order.map(index => edits[index])
+}
+
+// Returns the edits' indexes by start, then end, then place in the list.
+fn text_order(edits: [Edit]) -> List<Size> {
+  var order = List<Size>.filled_by(edits.size, index => index)
+  order.sort_by(index => (edits[index].start, edits[index].end, index))
+  order
+}
+
+// Makes edits that are valid and in text order, and returns the edits that undo them. The gap only
+// moves forwards after the first, so it crosses the text once.
+fn make_edits(edit content: GapText, edits: [Edit]) -> List<Edit> {
+  var undo = List<Edit>(), shift = 0
+  for step in edits {
+    (start, end) = (step.start + shift, step.end + shift)
+    undo.push(Edit { start, end: start + step.text.size, text: content.slice(start, end) })
+    content.replace(start, end, step.text)
+    shift += step.text.size - (end - start)
+  }
+
+  undo
+}
