@@ -2,6 +2,33 @@
 
 part of relex
 
+// Puts each rescan's tokens in place of the old ones, and returns a change for each.
+fn commit_all<Token: Owned + Copy + Equal, State: Owned + Copy>(
+  edit tokens: TokenList<Token, State>,
+  take rescans: List<Rescan<Token, State>>,
+  splices: [Splice],
+) -> List<Change<Token>> {
+  old_count = tokens.count()
+  old_size = tokens.start(old_count)
+  var changes = List<Change<Token>>()
+  for found in take rescans {
+    Rescan { first, kept_from, first_edit, next_edit, scans } = take found
+    added = tokens.count() - old_count
+    tokens.advance_gap(first + added)
+
+    // A rescan's edits are described as one, from the start of the first to the end of the last.
+    (head, tail) = (splices[first_edit], splices[next_edit - 1])
+    shift = (tail.new_end - head.new_start) - (tail.end - head.start)
+    untouched = old_size - tail.end
+    changes.push(
+      describe_change(tokens, scans, kept_from + added, head.new_start, untouched, shift)
+    )
+    tokens.replace(kept_from + added, scans)
+  }
+
+  changes
+}
+
 // Describes replacing the tokens from the gap up to `kept_from` by `scans`. It leaves out those at
 // either end that came out the same, unless the edit reached into their text.
 fn describe_change<Token: Owned + Copy + Equal, State: Owned>(

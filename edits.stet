@@ -37,3 +37,13 @@ fn make_edits(edit content: GapText, edits: [Edit]) -> List<Edit> {
 
   undo
 }
+
+// Pairs each edit's range with that of the edit that undoes it.
+fn splices_of(edits: [Edit], undo: [Edit]) -> List<Splice> {
+  require edits.size == undo.size
+
+  List.filled_by(edits.size, index => {
+    Edit { start, end, .. } = edits[index]
+    Splice { start, end, new_start: undo[index].start, new_end: undo[index].end }
+  })
+}

@@ -77,6 +77,11 @@ InvalidEdit is Shown {
 // One of several edits: the text from `start` up to `end` gives way to `text`.
 pub data Edit { start: Int, end: Int, text: Text }
 
+// What several edits did. There's a change for each rescan, in order, and each counts those before
+// it as applied. `undo` has an edit for each that was made, in text order: the range where its new
+// text now lies, and the text that it replaced.
+pub data Revision<Token: Owned> { changes: List<Change<Token>>, undo: List<Edit> }
+
 // The edit with this index in the list has a range that can't be replaced.
 pub data InvalidEditAt { index: Size, reason: InvalidEdit }
 
@@ -222,6 +227,31 @@ pub fn Document.replace(
   }
 
   change
+}
+
+// Makes several edits at once, and brings the tokens up to date. Every range is in the text from
+// before the call. They may be in any order, and may touch. New texts land in text order, which is
+// by start, then end, then place in the list. If it fails, the text and the tokens are as they
+// were.
+pub fn Document.replace_many(
+  edit self,
+  edits: [Edit],
+  scanner: Scanner<Token, State>,
+) -> ignorable Revision<Token> fails InvalidEditAt | Overlap | Stalled {
+  ordered = checked_in_order(@content, edits)
+  if ordered.is_empty() { return Revision { changes: [], undo: [] } }
+
+  @tokens.seek_first_affected(ordered[0].start)
+  undo = make_edits(edit @content, ordered)
+  splices = splices_of(ordered, undo)
+  @content.move_gap(@tokens.start(@tokens.gap()))
+  rescans = rescan_all(@tokens, splices, @content.after_gap(), scanner) catch e {
+    _ = make_edits(edit @content, undo)
+    fail e
+  }
+
+  changes = commit_all(edit @tokens, rescans, splices)
+  Revision { changes, undo }
 }
 
 fn check_range(content: GapText, start: Int, end: Int) fails InvalidEdit {

@@ -15,6 +15,28 @@ type Rescan<Token: Owned, State: Owned> {
   scans: List<Scan<Token, State>>,
 }
 
+// Makes every rescan that the edits call for. `text` is the finished text from the tokens' gap on.
+// It leaves the tokens alone, so that a stall in a later rescan has none to put back.
+fn rescan_all<Token: Owned + Copy, State: Owned + Copy + Equal>(
+  tokens: TokenList<Token, State>,
+  splices: [Splice],
+  text: Str,
+  scanner: Scanner<Token, State>,
+) -> List<Rescan<Token, State>> fails Stalled {
+  base = tokens.start(tokens.gap())
+  var rescans = List<Rescan<Token, State>>(), kept_from = tokens.gap(), next_edit = 0
+  while next_edit < splices.size {
+    next = splices[next_edit]
+    first = tokens.next_affected(kept_from, next.start)
+    restart = tokens.start(first) + (next.new_start - next.start)
+    found = rescan(tokens, first, splices, next_edit, text[restart - base..], restart, scanner)
+    (kept_from, next_edit) = (found.kept_from, found.next_edit)
+    rescans.push(found)
+  }
+
+  rescans
+}
+
 // Scans `text`, which is the finished text from the old token `first` on, until it rejoins the old
 // tokens beyond `first_edit`, and beyond any later edit that it reaches. `restart` is where `text`
 // starts in the finished text.

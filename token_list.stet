@@ -102,6 +102,25 @@ internal fn TokenList.seek_first_affected(edit self, position: Size) {
   }
 }
 
+// Returns the earliest token from index `from` on that looked at this position or beyond it, or
+// else the count.
+internal fn TokenList.next_affected(self, from: Size, position: Size) -> Size {
+  require from <= @count()
+
+  for index in from..@count() {
+    if @start(index) + @scan(index).looked > position { return index }
+  }
+
+  @count()
+}
+
+// Moves the gap forwards, to just before the token with this index.
+internal fn TokenList.advance_gap(edit self, index: Size) {
+  require @gap() <= index <= @count()
+
+  while @gap() < index { @move_gap_forward() }
+}
+
 // Adds a token just before the gap.
 internal fn TokenList.push(edit self, take scan: Scan<Token, State>) {
   proved require 0 < scan.size <= scan.looked
