@@ -46,12 +46,15 @@ pub fn Change.apply<Token: Owned + Copy>(self, edit spans: List<Span<Token>>) {
     is_shifted(was[index - @inserted.size + @removed], spans[index], @shift)
   }
 
-  for edit span in spans[@first + @removed..] {
-    span.start += @shift
-    span.end += @shift
-  }
-
+  shift_all(edit spans[@first + @removed..], @shift)
   spans.replace_range(@first, @first + @removed, @inserted)
+}
+
+fn shift_all<Token: Owned>(edit spans: [Span<Token>], shift: Int) {
+  for edit span in spans {
+    span.start += shift
+    span.end += shift
+  }
 }
 
 // The scanner returned a token of no size, at this position in the text that it was scanning.
@@ -81,6 +84,29 @@ pub data Edit { start: Int, end: Int, text: Text }
 // it as applied. `undo` has an edit for each that was made, in text order: the range where its new
 // text now lies, and the text that it replaced.
 pub data Revision<Token: Owned> { changes: List<Change<Token>>, undo: List<Edit> }
+
+// Turns the list of tokens from before the edits into the list after them, as applying each change
+// in order would, but in one pass.
+pub fn Revision.apply<Token: Owned + Copy>(self, edit spans: List<Span<Token>>) {
+  if @changes.is_empty() { return }
+
+  // Only the part from the first change to the last is rebuilt.
+  first = @changes[0].first
+  var rebuilt = List<Span<Token>>(), kept_from = first, shift = 0
+  for change in @changes {
+    kept_to = kept_from + change.first - (first + rebuilt.size)
+    for span in spans[kept_from..kept_to] {
+      rebuilt.push(Span { token: span.token, start: span.start + shift, end: span.end + shift })
+    }
+
+    rebuilt.extend(change.inserted)
+    kept_from = kept_to + change.removed
+    shift += change.shift
+  }
+
+  shift_all(edit spans[kept_from..], shift)
+  spans.replace_range(first, kept_from, rebuilt)
+}
 
 // The edit with this index in the list has a range that can't be replaced.
 pub data InvalidEditAt { index: Size, reason: InvalidEdit }

@@ -52,6 +52,10 @@ fn edited(text: Str, edits: [Edit]) -> Outcome {
   for step in revision.changes { step.apply(edit spans) }
   expect spans == document.spans() and spans == open(finished).spans()
 
+  var at_once = open(text).spans()
+  revision.apply(edit at_once)
+  expect at_once == spans
+
   fresh = document.spans().filter(span => span.token.is_rescanned)
   scanned = fresh.map(span => document.slice(span.start, span.end))
   document.replace_many(revision.undo, rescan)
