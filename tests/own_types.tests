@@ -1,5 +1,5 @@
 // The proofs use Int for tokens and states. These use types that own memory, or have a looser ==.
-import relex { Cursor, Document }
+import relex { Cursor, Document, Edit }
 
 type Tag = letter(Text) | innermost(Char?) | is_open(Bool) | number(F64) | words(Size)
 
@@ -50,6 +50,26 @@ test "a user's own types match a full scan" (edits: [(u8, Pick, Pick)]) {
     expect "{document.spans()}" == "{fresh.spans()}" and "{spans}" == "{fresh.spans()}"
     expect document.final_state() == fresh.final_state()
   }
+}
+
+test "a user's own types match a full scan after several edits at once" (picks: [(Pick, Pick)]) {
+  text = "a.?(B)0.".repeat(picks.size)
+  var edits = List<Edit>()
+  for index, (offset, pick) in picks {
+    start = index * 8 + offset
+    inserted = ["", "A", "BA", "AB", ".?", "0", "(", ")"][pick]
+    edits.push(Edit { start, end: start + 1, text: inserted })
+  }
+
+  var document = Document<Tag, Open>.new(text, Open {}, scan), spans = document.spans()
+  revision = document.replace_many(edits, scan)
+  revision.apply(edit spans)
+  fresh = Document<Tag, Open>.new(document.text(), Open {}, scan)
+  expect "{document.spans()}" == "{fresh.spans()}" and "{spans}" == "{fresh.spans()}"
+
+  document.replace_many(revision.undo, scan).apply(edit spans)
+  original = Document<Tag, Open>.new(text, Open {}, scan)
+  expect document.text() == text and "{spans}" == "{original.spans()}"
 }
 
 test "a state that keeps its order in a List sees two tags swapped" {
