@@ -1,6 +1,6 @@
 // Edits a text of 10 MB, checks the tokens against a full scan, and prints how long each job took.
 import random
-import relex { Cursor, Document }
+import relex { Cursor, Document, Edit, Revision }
 
 type Kind = word | number | comment | symbol
 type Code = Document<Kind, Bool>
@@ -40,6 +40,62 @@ fn insert(edit document: Code, position: Int, text: Str) {
   document.replace(position, position, text, scan) catch e { panic("{e}") }
 }
 
+fn replace_many(edit document: Code, edits: [Edit]) -> Revision<Kind> {
+  document.replace_many(edits, scan) catch e { panic("{e}") }
+}
+
+// Makes 100,000 shuffled edits from one end of the text to the other, and undoes them. Returns
+// whether that was right, and fast enough.
+fn check_many_edits(job: Str, text: Str, inserted: Str, full_scan: Duration) -> Bool {
+  var document = open(text), spans = document.spans(), undo = List<Edit>(), rng = random.new(1)
+  var edits = List.filled_by(100_000, index => {
+    start = index * line_count / 100_000 * line.size + "let ".size
+    Edit { start, end: start + "total".size, text: inserted }
+  })
+
+  rng.shuffle(edit edits)
+
+  making = timed(job, 1, _ => {
+    revision = replace_many(edit document, edits)
+    revision.apply(edit spans)
+    undo = revision.undo
+  })
+
+  is_right = spans == document.spans() and spans == open(document.text()).spans()
+  undoing = timed("undoing that", 1, _ => replace_many(edit document, undo).apply(edit spans))
+  if not is_right or document.text() != text or spans != open(text).spans() {
+    Log.line("{job}: the text is wrong, or the tokens differ from a full scan's")
+    return false
+  }
+
+  // A pass over the text for each edit would take thousands of full scans.
+  if max(making, undoing) > full_scan * 20 {
+    Log.line("{job}: it took longer than 20 full scans")
+    return false
+  }
+
+  true
+}
+
+// Returns whether typing on three neighbouring lines is far cheaper than a scan.
+fn check_carets(text: Str, full_scan: Duration) -> Bool {
+  var document = open(text), carets = List.filled_by(3, row => (line_count / 2 + row) * line.size)
+  insert(edit document, carets[0], "")
+  typing = timed("100 keystrokes at 3 carets", 10, round => {
+    for key in round * 100..(round + 1) * 100 {
+      typed = line[key % line.size..][..1]
+      edits = carets.map(caret => Edit { start: caret, end: caret, text: typed })
+      carets = replace_many(edit document, edits).undo.map(step => step.end)
+    }
+  })
+
+  if typing > full_scan {
+    Log.line("100 keystrokes at 3 carets took longer than one full scan")
+  }
+
+  typing <= full_scan
+}
+
 fn main() -> u8 {
   text = line.repeat(line_count)
   var document = open("")
@@ -76,5 +132,8 @@ fn main() -> u8 {
     return 1
   }
 
+  if not check_many_edits("renaming 100,000 places", text, "grand_total", full_scan) { return 1 }
+  if not check_many_edits("opening 100,000 comments", text, "/* total", full_scan) { return 1 }
+  if not check_carets(text, full_scan) { return 1 }
   0
 }
