@@ -6,7 +6,8 @@ fn scan_char(state: Int, edit cursor: Cursor) -> (Int, Int) {
 
 // Rescans "abcd" from its start, after edits to its first character and to one other.
 fn rescan_with_second_edit_at(start: Size) -> Rescan<Int, Int> {
-  document = Document<Int, Int>.new("abcd", 0, scan_char)
+  var document = Document<Int, Int>.new("abcd", 0, scan_char)
+  document.tokens.seek_first_affected(0)
   splices = [
     Splice { start: 0, end: 1, new_start: 0, new_end: 1 },
     Splice { start, end: start + 1, new_start: start, new_end: start + 1 },

@@ -52,7 +52,7 @@ fn rescan<Token: Owned + Copy, State: Owned + Copy + Equal>(
   spec first_state = tokens.state_at(first)
   spec new_size = restart + text.size
 
-  require first <= tokens.count(), first_edit < splices.size
+  require tokens.gap() <= first <= tokens.count(), first_edit < splices.size
   proved require are_in_order(splices, tokens.text_size(), new_size)
   proved require tokens.start_at(first) <= splices[first_edit].start
   proved require restart == tokens.start_at(first) + shift_of(splices, first_edit)
@@ -87,6 +87,7 @@ fn rescan<Token: Owned + Copy, State: Owned + Copy + Equal>(
   }
 
   proof starts_rise(tokens)
+  old_size = tokens.start(tokens.count())
   var scans = List<Scan<Token, State>>(), offset = 0
   var kept_from = first, next_edit = first_edit + 1
   while offset < text.size {
@@ -116,10 +117,10 @@ fn rescan<Token: Owned + Copy, State: Owned + Copy + Equal>(
 
     reached = splices[next_edit - 1]
     if position >= reached.new_end {
-      old_position = reached.end + (position - reached.new_end)
-      while tokens.start(kept_from) < old_position { kept_from += 1 }
+      remaining = old_size - reached.end - (position - reached.new_end)
+      while tokens.remaining(kept_from) > remaining { kept_from += 1 }
 
-      if tokens.start(kept_from) == old_position and tokens.state(kept_from) == state {
+      if tokens.remaining(kept_from) == remaining and tokens.state(kept_from) == state {
         return Rescan { first, kept_from, first_edit, next_edit, scans }
       }
     }
