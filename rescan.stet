@@ -86,7 +86,7 @@ fn rescan<Token: Owned + Copy, State: Owned + Copy + Equal>(
     }
   }
 
-  proof starts_rise(tokens)
+  proof splice_is_in_order(splices, tokens.text_size(), new_size, first_edit)
   old_size = tokens.start(tokens.count())
   var scans = List<Scan<Token, State>>(), offset = 0
   var kept_from = first, next_edit = first_edit + 1
@@ -106,6 +106,20 @@ fn rescan<Token: Owned + Copy, State: Owned + Copy + Equal>(
       )
     }
 
+    // It has taken in only the edits that it reached, and passed only the old boundaries behind it.
+    invariant first_edit < next_edit <= splices.size and first <= kept_from <= tokens.count()
+    invariant next_edit == first_edit + 1 or splices[next_edit - 1].new_start <= restart + offset
+    invariant if kept_from > 0 {
+      passed = tokens.start_at(kept_from - 1)
+      passed < max(splices[next_edit - 1].end, restart + offset - shift_of(splices, next_edit))
+        and (next_edit == splices.size or passed < splices[next_edit].start)
+    }
+
+    invariant every done in 0..scans.size {
+      position = restart + total_size(scans, done)
+      not could_rejoin(tokens, splices, first_edit, position, state_after(scans, done, first_state))
+    }
+
     state: read State = if scans.last() is some(last) {
       last.next_state
     } else {
@@ -113,8 +127,8 @@ fn rescan<Token: Owned + Copy, State: Owned + Copy + Equal>(
     }
 
     position = restart + offset
-    while next_edit < splices.size and splices[next_edit].new_start <= position { next_edit += 1 }
-
+    next_edit = count_reached(splices, next_edit, position)
+    proof splice_is_in_order(splices, tokens.text_size(), new_size, next_edit - 1)
     reached = splices[next_edit - 1]
     if position >= reached.new_end {
       remaining = old_size - reached.end - (position - reached.new_end)
@@ -125,6 +139,9 @@ fn rescan<Token: Owned + Copy, State: Owned + Copy + Equal>(
       }
     }
 
+    proof cannot_rejoin(
+      tokens, splices, new_size, first_edit, next_edit, kept_from, position, state,
+    )
     scan = scan_one(text[offset..], state, scanner)
     if scan.size == 0 { fail Stalled { position } }
     offset += scan.size
@@ -132,6 +149,20 @@ fn rescan<Token: Owned + Copy, State: Owned + Copy + Equal>(
   }
 
   Rescan { first, kept_from: tokens.count(), first_edit, next_edit: splices.size, scans }
+}
+
+// Returns how many edits start at or before a position in the finished text, or `known` if that's
+// more.
+fn count_reached(splices: [Splice], known: Size, position: Size) -> Size {
+  require known <= splices.size
+  claim known <= result <= splices.size
+  claim result == known or splices[result - 1].new_start <= position
+  claim result == splices.size or splices[result].new_start > position
+
+  var count = known
+  while count < splices.size and splices[count].new_start <= position { count += 1 }
+
+  count
 }
 
 // The state after the first `count` new scans.
@@ -171,6 +202,8 @@ spec fn shift_of(splices: [Splice], count: Int) -> Int {
 
 // Whether these are edits in text order that take a text from one size to the other.
 spec fn are_in_order(splices: [Splice], old_size: Int, new_size: Int) -> Bool {
+  opaque
+
   new_size == old_size + shift_of(splices, splices.size) and every index, splice in splices {
     splice.start <= splice.end <= old_size
       and splice.new_start <= splice.new_end <= new_size
@@ -181,8 +214,16 @@ spec fn are_in_order(splices: [Splice], old_size: Int, new_size: Int) -> Bool {
   }
 }
 
-// Whether a position in the finished text is an old boundary with an equal state, beyond one of the
-// edits from `first_edit` on and short of the next.
+// Whether a position in the finished text is beyond an edit, and short of the next.
+spec fn is_just_beyond(splices: [Splice], index: Int, position: Int) -> Bool {
+  require 0 <= index < splices.size
+
+  position >= splices[index].new_end
+    and (index + 1 == splices.size or position < splices[index + 1].new_start)
+}
+
+// Whether a position in the finished text is an old boundary with an equal state, just beyond one
+// of the edits from `first_edit` on.
 spec fn could_rejoin<Token: Owned, State: Owned + Equal>(
   tokens: TokenList<Token, State>,
   splices: [Splice],
@@ -190,13 +231,13 @@ spec fn could_rejoin<Token: Owned, State: Owned + Equal>(
   position: Int,
   state: State,
 ) -> Bool {
+  opaque
+
   any reached in first_edit..splices.size {
-    position >= splices[reached].new_end
-      and (reached + 1 == splices.size or position < splices[reached + 1].new_start)
-      and any index in 0..=tokens.count() {
-        tokens.start_at(index) + shift_of(splices, reached + 1) == position
-          and tokens.state_at(index) == state
-      }
+    is_just_beyond(splices, reached, position) and any index in 0..=tokens.count() {
+      tokens.start_at(index) + shift_of(splices, reached + 1) == position
+        and tokens.state_at(index) == state
+    }
   }
 }
 
@@ -211,4 +252,63 @@ spec fn Rescan.fits(self, tokens: TokenList<Token, State>, splices: [Splice]) ->
     and tokens.start_at(@first) + shift_of(splices, @first_edit) + total_size(@scans, @scans.size)
       == tokens.start_at(@kept_from) + shift_of(splices, @next_edit)
     and every scan in @scans { 0 < scan.size <= scan.looked }
+}
+
+// What `are_in_order` says of one edit and its neighbours.
+proof fn splice_is_in_order(splices: [Splice], old_size: Int, new_size: Int, index: Int) {
+  spec splice = splices[index]
+
+  require are_in_order(splices, old_size, new_size), 0 <= index < splices.size
+
+  claim new_size == old_size + shift_of(splices, splices.size)
+  claim splices[splices.size - 1].end <= old_size
+  claim splice.start <= splice.end <= old_size and splice.new_start <= splice.new_end <= new_size
+  claim splice.new_start == splice.start + shift_of(splices, index)
+  claim every earlier in 0..index {
+    splices[earlier].start <= splices[earlier].end <= splice.start
+  }
+
+  claim if index + 1 < splices.size {
+    next = splices[index + 1]
+    splice.end <= next.start and next.new_start == next.start + shift_of(splices, index + 1)
+  }
+}
+
+// A rescan only has to try the last edit that it reached, and the first old boundary that it hasn't
+// passed.
+proof fn cannot_rejoin<Token: Owned, State: Owned + Equal>(
+  tokens: TokenList<Token, State>,
+  splices: [Splice],
+  new_size: Int,
+  first_edit: Size,
+  next_edit: Int,
+  kept_from: Int,
+  position: Int,
+  state: State,
+) {
+  spec old_position = position - shift_of(splices, next_edit)
+
+  require are_in_order(splices, tokens.text_size(), new_size)
+  require first_edit < next_edit <= splices.size, 0 <= kept_from <= tokens.count()
+  require next_edit == first_edit + 1 or splices[next_edit - 1].new_start <= position
+  require next_edit == splices.size or splices[next_edit].new_start > position
+  require if position >= splices[next_edit - 1].new_end {
+    (kept_from == 0 or tokens.start_at(kept_from - 1) < old_position)
+      and tokens.start_at(kept_from) >= old_position
+      and (tokens.start_at(kept_from) > old_position or tokens.state_at(kept_from) != state)
+  }
+
+  claim not could_rejoin(tokens, splices, first_edit, position, state)
+
+  prove every other in first_edit..splices.size {
+    if is_just_beyond(splices, other, position) { other == next_edit - 1 }
+  }
+
+  prove every index in 0..=tokens.count() {
+    if position >= splices[next_edit - 1].new_end and tokens.start_at(index) == old_position {
+      tokens.state_at(index) != state
+    }
+  } by {
+    starts_rise(tokens)
+  }
 }
