@@ -4,7 +4,7 @@
 
 pub module
 
-part edits, rescan, describe, terms
+part edits, rescan, describe, terms, edit_terms
 
 import ./cursor {
   Scan, depends_only_on_what_it_saw, is_only_answer, look_the_same, scan_one, scans_as,
@@ -282,6 +282,7 @@ pub fn Document.replace_many(
 
 fn check_range(content: GapText, start: Int, end: Int) fails InvalidEdit {
   claim succeeds == is_valid_range(content.bytes(), start, end)
+  claim if fails InvalidEdit(reason) { reason == why_invalid(content.bytes(), start, end) }
 
   if end < start { fail :reversed }
   if start < 0 or end > content.size() { fail :outside_text }

@@ -10,6 +10,11 @@ spec fn is_valid_range(text: [u8], start: Int, end: Int) -> Bool {
   start <= end and is_between_characters(text, start) and is_between_characters(text, end)
 }
 
+spec fn why_invalid(text: [u8], start: Int, end: Int) -> InvalidEdit {
+  if end < start { return :reversed }
+  if start < 0 or end > text.size { :outside_text } else { :splits_character }
+}
+
 spec fn is_span_of<Token: Owned, State: Owned>(
   span: Span<Token>,
   tokens: TokenList<Token, State>,
