@@ -3,15 +3,33 @@
 part of relex
 
 // Puts each rescan's tokens in place of the old ones, and returns a change for each.
-fn commit_all<Token: Owned + Copy + Equal, State: Owned + Copy>(
+fn commit_all<Token: Owned + Copy + Equal, State: Owned + Copy + Equal>(
   edit tokens: TokenList<Token, State>,
   take rescans: List<Rescan<Token, State>>,
   splices: [Splice],
 ) -> List<Change<Token>> {
+  spec was = old tokens
+  spec all = old rescans
+  spec new_size = was.text_size() + shift_of(splices, splices.size)
+
+  proved require are_in_order(
+    splices,
+    tokens.text_size(),
+    tokens.text_size() + shift_of(splices, splices.size),
+  )
+  proved require follow_on(rescans, tokens, splices)
+  proved require edits_after(rescans, rescans.size) == splices.size
+  claim tokens.text_size() == new_size and identical(tokens.state_at(0), was.state_at(0))
+  claim are_accounted_for(tokens, tokens.count(), was, splices, all)
+
   old_count = tokens.count()
   old_size = tokens.start(old_count)
   var changes = List<Change<Token>>()
-  for found in take rescans {
+  for done, found in take rescans {
+    invariant is_committed(tokens, was, splices, all, done)
+
+    spec before = tokens
+    proof next_commit_fits(tokens, was, splices, all, done)
     Rescan { first, kept_from, first_edit, next_edit, scans } = take found
     added = tokens.count() - old_count
     tokens.advance_gap(first + added)
@@ -24,8 +42,11 @@ fn commit_all<Token: Owned + Copy + Equal, State: Owned + Copy>(
       describe_change(tokens, scans, kept_from + added, head.new_start, untouched, shift)
     )
     tokens.replace(kept_from + added, scans)
+    prove is_replaced(tokens, before, first + added, kept_from + added, all[done].scans, shift)
+    proof one_more_is_committed(tokens, before, was, splices, all, done)
   }
 
+  proof all_are_committed(tokens, was, splices, all)
   changes
 }
 

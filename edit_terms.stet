@@ -190,3 +190,33 @@ proof fn prefixes_go_both_ways(undo: [Edit], now: [u8], edits: [Edit], was: [u8]
     prove undoes_edit(undo, now, edits, was, count - 1)
   }
 }
+
+spec fn are_splices_of(splices: [Splice], edits: [Edit], undo: [Edit]) -> Bool {
+  opaque
+
+  splices.size == edits.size == undo.size and every index, splice in splices {
+    splice.start == edits[index].start
+      and splice.end == edits[index].end
+      and splice.new_start == undo[index].start
+      and splice.new_end == undo[index].end
+  }
+}
+
+proof fn splices_are_in_order(
+  splices: [Splice],
+  undo: [Edit],
+  now: [u8],
+  edits: [Edit],
+  was: [u8],
+) {
+  require are_splices_of(splices, edits, undo), can_make(was, edits), undoes(undo, now, edits, was)
+  claim are_in_order(splices, was.size, now.size)
+  claim now.size == was.size + shift_of(splices, splices.size)
+
+  prove can_make(now, undo)
+  prove every index, splice in splices {
+    splice.new_start == splice.start + shift_of(splices, index)
+  } by {
+    prove undoes_edit(undo, now, edits, was, index)
+  }
+}

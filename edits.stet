@@ -44,6 +44,7 @@ fn make_edits(edit content: GapText, edits: [Edit]) -> List<Edit> {
 
   proved require can_make(content.bytes(), edits)
   claim result.size == edits.size and undoes(result, content.bytes(), edits, was)
+  claim content.bytes() == edited_text(was, edits)
 
   var undo = List<Edit>(), shift = 0
   for done, step in edits {
@@ -59,12 +60,14 @@ fn make_edits(edit content: GapText, edits: [Edit]) -> List<Edit> {
     proof undoes_one_more(undo_before, text_before, undo[done], content.bytes(), edits, was)
   }
 
+  proof undo_goes_both_ways(undo, content.bytes(), edits, was)
   undo
 }
 
 // Pairs each edit's range with that of the edit that undoes it.
 fn splices_of(edits: [Edit], undo: [Edit]) -> List<Splice> {
   require edits.size == undo.size
+  claim are_splices_of(result, edits, undo)
 
   List.filled_by(edits.size, index => {
     Edit { start, end, .. } = edits[index]

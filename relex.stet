@@ -4,7 +4,7 @@
 
 pub module
 
-part edits, rescan, describe, terms, edit_terms
+part edits, rescan, describe, terms, edit_terms, rescan_terms
 
 import ./cursor {
   Scan, depends_only_on_what_it_saw, is_only_answer, look_the_same, scan_one, scans_as,
@@ -264,6 +264,35 @@ pub fn Document.replace_many(
   edits: [Edit],
   scanner: Scanner<Token, State>,
 ) -> ignorable Revision<Token> fails InvalidEditAt | Overlap | Stalled {
+  spec was = old self
+  spec order = text_order(edits)
+  spec edited = edited_text(was.bytes(), arranged(edits, order))
+  spec whole = ending(edited, was.initial_state(), scanner)
+
+  claim identical(@initial_state(), was.initial_state())
+  claim (fails InvalidEditAt) == not are_valid(was.bytes(), edits, edits.size)
+  claim if fails InvalidEditAt(found) { is_first_invalid(found, was.bytes(), edits) }
+  claim (fails Overlap)
+    == (are_valid(was.bytes(), edits, edits.size) and not are_apart(edits, order, edits.size))
+  claim if fails Overlap(found) { is_first_overlap(found, edits, order) }
+  claim if fails { @bytes() == was.bytes() and @tokens.is_same_as(was.tokens) }
+  claim if succeeds { @bytes() == edited }
+
+  // It only stalls where a plain scan of the finished text does.
+  claim if fails Stalled(stall) and was.is_up_to_date(scanner) and whole is not :never_returns {
+    whole == :stalls(edited.size - stall.position)
+  }
+
+  claim if succeeds and depends_only_on_what_it_saw(scanner) and was.is_up_to_date(scanner) {
+    @is_up_to_date(scanner)
+  }
+
+  // The undo list says where each new text lies, and what it replaced.
+  claim if succeeds {
+    result.undo.size == edits.size
+      and undoes(result.undo, @bytes(), arranged(edits, order), was.bytes())
+  }
+
   ordered = checked_in_order(@content, edits)
   if ordered.is_empty() { return Revision { changes: [], undo: [] } }
 
@@ -271,12 +300,19 @@ pub fn Document.replace_many(
   undo = make_edits(edit @content, ordered)
   splices = splices_of(ordered, undo)
   @content.move_gap(@tokens.start(@tokens.gap()))
-  rescans = rescan_all(@tokens, splices, @content.after_gap(), scanner) catch e {
+  spec old_tokens = @tokens
+  spec now = @content.bytes()
+  proof undo_goes_both_ways(undo, now, ordered, was.bytes())
+  proof splices_are_in_order(splices, undo, now, ordered, was.bytes())
+  proof kept_stay_current(old_tokens, was, splices, undo, now, ordered, scanner)
+  rescans = rescan_all(@tokens, splices, @content, scanner) catch e {
     _ = make_edits(edit @content, undo)
     fail e
   }
 
+  spec all = rescans
   changes = commit_all(edit @tokens, rescans, splices)
+  proof accounted_for_are_current(@tokens, old_tokens, splices, all, now, scanner)
   Revision { changes, undo }
 }
 

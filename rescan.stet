@@ -15,21 +15,63 @@ type Rescan<Token: Owned, State: Owned> {
   scans: List<Scan<Token, State>>,
 }
 
-// Makes every rescan that the edits call for. `text` is the finished text from the tokens' gap on.
-// It leaves the tokens alone, so that a stall in a later rescan has none to put back.
+// Makes every rescan that the edits call for. `content` is the finished text, with its gap at the
+// tokens' gap. It leaves the tokens alone, so that a stall in a later rescan has none to put back.
 fn rescan_all<Token: Owned + Copy, State: Owned + Copy + Equal>(
   tokens: TokenList<Token, State>,
   splices: [Splice],
-  text: Str,
+  content: GapText,
   scanner: Scanner<Token, State>,
 ) -> List<Rescan<Token, State>> fails Stalled {
+  spec now = content.bytes()
+  spec whole = ending(now, tokens.state_at(0), scanner)
+  spec is_comparable = stay_current(tokens, splices, now, scanner) and whole is not :never_returns
+
+  proved require splices.size > 0 and are_in_order(splices, tokens.text_size(), now.size)
+  proved require none_looked_at(tokens, 0, tokens.gap(), splices[0].start)
+  proved require tokens.start_at(tokens.gap()) <= now.size
+  proved require content.after_gap().bytes == now[tokens.start_at(tokens.gap())..]
+  claim if succeeds {
+    follow_on(result, tokens, splices) and edits_after(result, result.size) == splices.size
+  }
+
+  claim if succeeds {
+    every found in result { found.is_scan_of(tokens, splices, now, scanner) }
+  }
+
+  claim if fails Stalled(stall) and is_comparable { whole == :stalls(now.size - stall.position) }
+
   base = tokens.start(tokens.gap())
   var rescans = List<Rescan<Token, State>>(), kept_from = tokens.gap(), next_edit = 0
   while next_edit < splices.size {
+    invariant follow_on(rescans, tokens, splices)
+    invariant every found in rescans { found.is_scan_of(tokens, splices, now, scanner) }
+    invariant next_edit == edits_after(rescans, rescans.size) <= splices.size
+    invariant kept_from
+      == if rescans.is_empty() { tokens.gap() } else { kept_after(rescans, rescans.size) }
+    invariant tokens.gap() <= kept_from
+    invariant is_stop(tokens, splices, kept_after(rescans, rescans.size), next_edit)
+
+    // A plain scan of the whole text passes the place where the last rescan stopped.
+    invariant if is_comparable and next_edit < splices.size {
+      kept = kept_after(rescans, rescans.size)
+      whole == ending_from(tokens, kept, shift_of(splices, next_edit), now, scanner)
+    }
+
+    spec kept = kept_after(rescans, rescans.size)
     next = splices[next_edit]
     first = tokens.next_affected(kept_from, next.start)
+    proof splice_is_in_order(splices, tokens.text_size(), now.size, next_edit)
+    proof skipped_are_kept(tokens, splices, kept, first, next_edit)
+    proof plain_scan_passes_kept(tokens, splices, kept, first, next_edit, now, scanner)
     restart = tokens.start(first) + (next.new_start - next.start)
-    found = rescan(tokens, first, splices, next_edit, text[restart - base..], restart, scanner)
+    text = content.after_gap()[restart - base..]
+    prove text.bytes == now[restart..]
+    found = rescan(tokens, first, splices, next_edit, text, restart, scanner)
+    prove found.is_scan_of(tokens, splices, now, scanner)
+    prove found.follows(tokens, splices, kept, next_edit)
+    proof one_more_follows(rescans, found, tokens, splices)
+    proof plain_scan_passes_rescan(found, tokens, splices, kept, now, scanner)
     (kept_from, next_edit) = (found.kept_from, found.next_edit)
     rescans.push(found)
   }

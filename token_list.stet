@@ -106,6 +106,9 @@ internal fn TokenList.seek_first_affected(edit self, position: Size) {
 // else the count.
 internal fn TokenList.next_affected(self, from: Size, position: Size) -> Size {
   require from <= @count()
+  claim from <= result <= @count()
+  claim every index in from..result { @looked_to(index) <= position }
+  claim result == @count() or @looked_to(result) > position
 
   for index in from..@count() {
     if @start(index) + @scan(index).looked > position { return index }
@@ -117,6 +120,7 @@ internal fn TokenList.next_affected(self, from: Size, position: Size) -> Size {
 // Moves the gap forwards, to just before the token with this index.
 internal fn TokenList.advance_gap(edit self, index: Size) {
   require @gap() <= index <= @count()
+  claim @is_same_as(old self) and @gap() == index
 
   while @gap() < index { @move_gap_forward() }
 }

@@ -1,0 +1,636 @@
+// The terms for claims about all of a call's rescans, and the lemmas that show that its tokens
+// match a full scan. Each new token is an old one that saw no edit, or comes from a rescan.
+
+part of relex
+
+// The old token that the first `count` rescans stop at.
+spec fn kept_after<Token: Owned, State: Owned>(rescans: [Rescan<Token, State>], count: Int) -> Int {
+  require 0 <= count <= rescans.size
+
+  if count == 0 { 0 } else { rescans[count - 1].kept_from }
+}
+
+// The number of edits that the first `count` rescans take in.
+spec fn edits_after<Token: Owned, State: Owned>(
+  rescans: [Rescan<Token, State>],
+  count: Int,
+) -> Int {
+  require 0 <= count <= rescans.size
+
+  if count == 0 { 0 } else { rescans[count - 1].next_edit }
+}
+
+spec fn none_looked_at<Token: Owned, State: Owned>(
+  tokens: TokenList<Token, State>,
+  from: Int,
+  to: Int,
+  position: Int,
+) -> Bool {
+  0 <= from <= to <= tokens.count()
+    and every index in from..to { tokens.looked_to(index) <= position }
+}
+
+// Whether an old boundary is beyond the edits before `next_edit`, and not beyond that one's start.
+spec fn is_stop<Token: Owned, State: Owned>(
+  tokens: TokenList<Token, State>,
+  splices: [Splice],
+  index: Int,
+  next_edit: Int,
+) -> Bool {
+  0 <= index <= tokens.count()
+    and 0 <= next_edit <= splices.size
+    and (next_edit == 0 or splices[next_edit - 1].end <= tokens.start_at(index))
+    and (next_edit == splices.size or tokens.start_at(index) <= splices[next_edit].start)
+}
+
+// Whether an old token saw only the text between `next_edit` and the edit before it.
+spec fn is_kept<Token: Owned, State: Owned>(
+  tokens: TokenList<Token, State>,
+  splices: [Splice],
+  index: Int,
+  next_edit: Int,
+) -> Bool {
+  opaque
+
+  is_stop(tokens, splices, index, next_edit)
+    and index < tokens.count()
+    and (next_edit == splices.size or tokens.looked_to(index) <= splices[next_edit].start)
+}
+
+// Whether a rescan is the one to follow a stop at the old token `kept`.
+spec fn Rescan.follows<Token: Owned, State: Owned + Equal>(
+  self,
+  tokens: TokenList<Token, State>,
+  splices: [Splice],
+  kept: Int,
+  next_edit: Int,
+) -> Bool {
+  opaque
+
+  @fits(tokens, splices)
+    and @first_edit == next_edit
+    and tokens.gap() <= @first
+    and is_stop(tokens, splices, kept, next_edit)
+    and none_looked_at(tokens, kept, @first, splices[next_edit].start)
+    and ((@kept_from == tokens.count() and @next_edit == splices.size)
+      or tokens.state_at(@kept_from) == state_after(@scans, @scans.size, tokens.state_at(@first)))
+}
+
+spec fn follow_on<Token: Owned, State: Owned + Equal>(
+  rescans: [Rescan<Token, State>],
+  tokens: TokenList<Token, State>,
+  splices: [Splice],
+) -> Bool {
+  opaque
+
+  every index, found in rescans {
+    found.follows(tokens, splices, kept_after(rescans, index), edits_after(rescans, index))
+  }
+}
+
+// Whether a rescan's scans are those of a plain scan of the finished text, from its first token on.
+spec fn Rescan.is_scan_of(
+  self,
+  tokens: TokenList<Token, State>,
+  splices: [Splice],
+  now: [u8],
+  scanner: Scanner<Token, State>,
+) -> Bool {
+  opaque
+
+  if @first > tokens.count() or @first_edit > splices.size { return false }
+  restart = tokens.start_at(@first) + shift_of(splices, @first_edit)
+  0 <= restart <= now.size and are_scanned(@scans, tokens.state_at(@first), now[restart..], scanner)
+}
+
+// Whether an old token, moved by `shift`, is the only one that the scanner could return there.
+spec fn is_current_at<Token: Owned, State: Owned>(
+  tokens: TokenList<Token, State>,
+  index: Int,
+  shift: Int,
+  now: [u8],
+  scanner: Scanner<Token, State>,
+) -> Bool {
+  opaque
+
+  if not (0 <= index < tokens.count()) { return false }
+  start = tokens.start_at(index) + shift
+  0 <= start
+    and start + tokens.scan_at(index).size <= now.size
+    and is_only_answer(now[start..], tokens.state_at(index), scanner, tokens.scan_at(index))
+}
+
+// Whether the old tokens that saw no edit are still right in the finished text.
+spec fn stay_current<Token: Owned, State: Owned>(
+  tokens: TokenList<Token, State>,
+  splices: [Splice],
+  now: [u8],
+  scanner: Scanner<Token, State>,
+) -> Bool {
+  opaque
+
+  every next_edit in 0..=splices.size {
+    every index in 0..tokens.count() {
+      if is_kept(tokens, splices, index, next_edit) {
+        is_current_at(tokens, index, shift_of(splices, next_edit), now, scanner)
+      }
+    }
+  }
+}
+
+// How a plain scan of the finished text ends, from an old boundary that has moved by `shift`.
+spec fn ending_from<Token: Owned, State: Owned>(
+  tokens: TokenList<Token, State>,
+  index: Int,
+  shift: Int,
+  now: [u8],
+  scanner: Scanner<Token, State>,
+) -> Ending {
+  require 0 <= index <= tokens.count()
+
+  ending(part_of(now, tokens.start_at(index) + shift, now.size), tokens.state_at(index), scanner)
+}
+
+// Whether a scan, at this position and in this state, is a kept old token or comes from a rescan.
+spec fn is_accounted_for<Token: Owned, State: Owned + Equal>(
+  scan: Scan<Token, State>,
+  start: Int,
+  state: State,
+  was: TokenList<Token, State>,
+  splices: [Splice],
+  rescans: [Rescan<Token, State>],
+) -> Bool {
+  opaque
+
+  (any next_edit in 0..=splices.size {
+    any index in 0..was.count() {
+      is_old_token(scan, start, state, was, splices, index, next_edit)
+    }
+  })
+    or any found in rescans {
+      any index in 0..found.scans.size {
+        is_new_token(scan, start, state, was, splices, found, index)
+      }
+    }
+}
+
+spec fn is_old_token<Token: Owned, State: Owned + Equal>(
+  scan: Scan<Token, State>,
+  start: Int,
+  state: State,
+  was: TokenList<Token, State>,
+  splices: [Splice],
+  index: Int,
+  next_edit: Int,
+) -> Bool {
+  opaque
+
+  require 0 <= index < was.count(), 0 <= next_edit <= splices.size
+
+  is_kept(was, splices, index, next_edit)
+    and identical(scan, was.scan_at(index))
+    and start == was.start_at(index) + shift_of(splices, next_edit)
+    and state == was.state_at(index)
+}
+
+spec fn is_new_token<Token: Owned, State: Owned + Equal>(
+  scan: Scan<Token, State>,
+  start: Int,
+  state: State,
+  was: TokenList<Token, State>,
+  splices: [Splice],
+  found: Rescan<Token, State>,
+  index: Int,
+) -> Bool {
+  opaque
+
+  require 0 <= index < found.scans.size
+
+  if found.first > was.count() or found.first_edit > splices.size { return false }
+  restart = was.start_at(found.first) + shift_of(splices, found.first_edit)
+  identical(scan, found.scans[index])
+    and start == restart + total_size(found.scans, index)
+    and state == state_after(found.scans, index, was.state_at(found.first))
+}
+
+// The same for the first `count` tokens.
+spec fn are_accounted_for<Token: Owned, State: Owned + Equal>(
+  tokens: TokenList<Token, State>,
+  count: Int,
+  was: TokenList<Token, State>,
+  splices: [Splice],
+  rescans: [Rescan<Token, State>],
+) -> Bool {
+  opaque
+
+  0 <= count <= tokens.count() and every index in 0..count {
+    scan = tokens.scan_at(index)
+    is_accounted_for(scan, tokens.start_at(index), tokens.state_at(index), was, splices, rescans)
+  }
+}
+
+// Whether `now` ends with the tokens of `was` from index `kept` on, moved by `shift`.
+spec fn has_tail<Token: Owned, State: Owned>(
+  now: TokenList<Token, State>,
+  was: TokenList<Token, State>,
+  kept: Int,
+  shift: Int,
+) -> Bool {
+  added = now.count() - was.count()
+  0 <= kept <= was.count()
+    and 0 <= kept + added
+    and now.text_size() == was.text_size() + shift
+    and (every index in kept + added..now.count() {
+      identical(now.scan_at(index), was.scan_at(index - added))
+    })
+    and every index in kept + added..=now.count() {
+      now.start_at(index) == was.start_at(index - added) + shift
+    }
+}
+
+// Whether `now` is `was` with `scans` in place of the tokens from `first` up to `kept`.
+spec fn is_replaced<Token: Owned, State: Owned>(
+  now: TokenList<Token, State>,
+  was: TokenList<Token, State>,
+  first: Int,
+  kept: Int,
+  scans: [Scan<Token, State>],
+  shift: Int,
+) -> Bool {
+  opaque
+
+  0 <= first <= kept
+    and has_tail(now, was, kept, shift)
+    and now.gap() == first + scans.size == kept + now.count() - was.count()
+    and identical(now.state_at(0), was.state_at(0))
+    and (every index in 0..first {
+      identical(now.scan_at(index), was.scan_at(index))
+        and now.start_at(index) == was.start_at(index)
+    })
+    and (every index in first..now.gap() { identical(now.scan_at(index), scans[index - first]) })
+    and every index in first..=now.gap() {
+      now.start_at(index) == was.start_at(first) + total_size(scans, index - first)
+    }
+}
+
+// Whether `tokens` is `was` after the first `done` rescans have been put in place.
+spec fn is_committed<Token: Owned, State: Owned + Equal>(
+  tokens: TokenList<Token, State>,
+  was: TokenList<Token, State>,
+  splices: [Splice],
+  rescans: [Rescan<Token, State>],
+  done: Int,
+) -> Bool {
+  opaque
+
+  require 0 <= done <= rescans.size
+
+  (kept, next_edit) = (kept_after(rescans, done), edits_after(rescans, done))
+  stop = kept + tokens.count() - was.count()
+  is_stop(was, splices, kept, next_edit)
+    and has_tail(tokens, was, kept, shift_of(splices, next_edit))
+    and (if done == 0 { stop == 0 and tokens.gap() == was.gap() } else { tokens.gap() == stop })
+    and identical(tokens.state_at(0), was.state_at(0))
+    and ((kept == was.count() and next_edit == splices.size)
+      or tokens.state_at(stop) == was.state_at(kept))
+    and are_accounted_for(tokens, stop, was, splices, rescans)
+}
+
+proof fn kept_stay_current<Token: Owned + Copy + Equal, State: Owned + Copy + Equal>(
+  tokens: TokenList<Token, State>,
+  was: Document<Token, State>,
+  splices: [Splice],
+  undo: [Edit],
+  now: [u8],
+  edits: [Edit],
+  scanner: Scanner<Token, State>,
+) {
+  require tokens.is_same_as(was.tokens)
+  require are_splices_of(splices, edits, undo), undoes(undo, now, edits, was.bytes())
+  claim if was.is_up_to_date(scanner) { stay_current(tokens, splices, now, scanner) }
+
+  if was.is_up_to_date(scanner) {
+    prove every next_edit in 0..=splices.size {
+      every index in 0..tokens.count() {
+        if is_kept(tokens, splices, index, next_edit) {
+          is_current_at(tokens, index, shift_of(splices, next_edit), now, scanner)
+        }
+      }
+    } by {
+      prove is_current(was.tokens, index, was.bytes(), scanner)
+      prove is_current(tokens, index, was.bytes(), scanner)
+      token_is_in_text(tokens, index)
+      scan = tokens.scan_at(index)
+      sees_no_edit(
+        splices,
+        undo,
+        now,
+        edits,
+        was.bytes(),
+        next_edit,
+        tokens.start_at(index),
+        scan.looked,
+      )
+    }
+  }
+}
+
+proof fn token_is_in_text<Token: Owned, State: Owned>(tokens: TokenList<Token, State>, index: Int) {
+  spec scan = tokens.scan_at(index)
+
+  require 0 <= index < tokens.count()
+
+  claim 0 < scan.size <= scan.looked and 0 <= tokens.start_at(index)
+  claim tokens.start_at(index) + scan.size == tokens.start_at(index + 1) <= tokens.text_size()
+
+  starts_rise(tokens)
+}
+
+// What's in view from `start` is the same after the edits, if it lies between two of them.
+proof fn sees_no_edit(
+  splices: [Splice],
+  undo: [Edit],
+  now: [u8],
+  edits: [Edit],
+  was: [u8],
+  next_edit: Int,
+  start: Int,
+  looked: Size,
+) {
+  spec new_start = start + shift_of(splices, next_edit)
+
+  require are_splices_of(splices, edits, undo), undoes(undo, now, edits, was)
+  require 0 <= next_edit <= splices.size, 0 <= start <= was.size
+  require next_edit == 0 or splices[next_edit - 1].end <= start
+  require next_edit == splices.size or start + looked <= splices[next_edit].start
+
+  claim 0 <= new_start <= now.size and look_the_same(now[new_start..], was[start..], looked)
+
+  prove splices.size == edits.size == undo.size
+  prove shift_of(splices, next_edit)
+    == end_of_edits(undo, next_edit) - end_of_edits(edits, next_edit)
+  prove end_of_edits(edits, next_edit) <= start
+  if next_edit < splices.size { prove undoes_edit(undo, now, edits, was, next_edit) }
+}
+
+proof fn skipped_are_kept<Token: Owned, State: Owned>(
+  tokens: TokenList<Token, State>,
+  splices: [Splice],
+  kept: Int,
+  first: Int,
+  next_edit: Int,
+) {
+  require is_stop(tokens, splices, kept, next_edit), kept <= first <= tokens.count()
+  require next_edit == splices.size or none_looked_at(tokens, kept, first, splices[next_edit].start)
+  claim every index in kept..first { is_kept(tokens, splices, index, next_edit) }
+  claim is_stop(tokens, splices, first, next_edit)
+
+  starts_rise(tokens)
+  if kept < first { token_is_in_text(tokens, first - 1) }
+}
+
+proof fn plain_scan_passes_kept<Token: Owned, State: Owned>(
+  tokens: TokenList<Token, State>,
+  splices: [Splice],
+  kept: Int,
+  first: Int,
+  next_edit: Int,
+  now: [u8],
+  scanner: Scanner<Token, State>,
+) {
+  spec shift = shift_of(splices, next_edit)
+  spec whole = ending_from(tokens, kept, shift, now, scanner)
+
+  require 0 <= kept <= first <= tokens.count(), 0 <= next_edit <= splices.size
+  require every index in kept..first { is_kept(tokens, splices, index, next_edit) }
+  decreases first
+
+  claim if stay_current(tokens, splices, now, scanner) and whole is not :never_returns {
+    whole == ending_from(tokens, first, shift, now, scanner)
+  }
+
+  if kept < first and stay_current(tokens, splices, now, scanner) {
+    plain_scan_passes_kept(tokens, splices, kept, first - 1, next_edit, now, scanner)
+    token_is_in_text(tokens, first - 1)
+    prove is_kept(tokens, splices, first - 1, next_edit)
+    prove is_current_at(tokens, first - 1, shift, now, scanner)
+  }
+}
+
+proof fn plain_scan_passes_rescan<Token: Owned, State: Owned + Equal>(
+  found: Rescan<Token, State>,
+  tokens: TokenList<Token, State>,
+  splices: [Splice],
+  kept: Int,
+  now: [u8],
+  scanner: Scanner<Token, State>,
+) {
+  require found.fits(tokens, splices), found.follows(tokens, splices, kept, found.first_edit)
+  require found.is_scan_of(tokens, splices, now, scanner)
+  claim if found.next_edit < splices.size {
+    ending_from(tokens, found.first, shift_of(splices, found.first_edit), now, scanner)
+      == ending_from(tokens, found.kept_from, shift_of(splices, found.next_edit), now, scanner)
+  }
+
+  restart = tokens.start_at(found.first) + shift_of(splices, found.first_edit)
+  state = tokens.state_at(found.first)
+  plain_scan_passes_scans(found.scans, found.scans.size, state, now[restart..], scanner)
+}
+
+proof fn plain_scan_passes_scans<Token: Owned, State: Owned>(
+  scans: [Scan<Token, State>],
+  count: Int,
+  state: State,
+  text: [u8],
+  scanner: Scanner<Token, State>,
+) {
+  require 0 <= count <= scans.size, are_scanned(scans, state, text, scanner)
+  require every scan in scans { scan.size > 0 }
+  decreases count
+  claim 0 <= total_size(scans, count) <= text.size
+  claim ending(text, state, scanner)
+    == ending(text[total_size(scans, count)..], state_after(scans, count, state), scanner)
+
+  if count > 0 {
+    plain_scan_passes_scans(scans, count - 1, state, text, scanner)
+  }
+}
+
+proof fn one_more_follows<Token: Owned, State: Owned + Equal>(
+  rescans: [Rescan<Token, State>],
+  found: Rescan<Token, State>,
+  tokens: TokenList<Token, State>,
+  splices: [Splice],
+) {
+  spec done = rescans.size
+
+  require follow_on(rescans, tokens, splices)
+  require found.follows(tokens, splices, kept_after(rescans, done), edits_after(rescans, done))
+
+  claim follow_on(rescans + [found], tokens, splices)
+}
+
+// Where the next rescan lies, once those before it are in place.
+proof fn next_commit_fits<Token: Owned, State: Owned + Equal>(
+  tokens: TokenList<Token, State>,
+  was: TokenList<Token, State>,
+  splices: [Splice],
+  rescans: [Rescan<Token, State>],
+  done: Int,
+) {
+  spec found = rescans[done]
+  spec added = tokens.count() - was.count()
+  spec new_size = was.text_size() + shift_of(splices, splices.size)
+
+  require 0 <= done < rescans.size, is_committed(tokens, was, splices, rescans, done)
+  require follow_on(rescans, was, splices), are_in_order(splices, was.text_size(), new_size)
+
+  claim found.fits(was, splices) and tokens.gap() <= found.first + added
+  claim {
+    shift = shift_of(splices, found.first_edit)
+    tokens.text_size() == was.text_size() + shift
+      and tokens.start_at(found.first + added) == was.start_at(found.first) + shift
+      and tokens.start_at(found.kept_from + added) == was.start_at(found.kept_from) + shift
+      and splices[found.first_edit].new_start == splices[found.first_edit].start + shift
+  }
+
+  prove found.follows(was, splices, kept_after(rescans, done), edits_after(rescans, done))
+  splice_is_in_order(splices, was.text_size(), new_size, found.first_edit)
+}
+
+proof fn one_more_is_committed<Token: Owned, State: Owned + Equal>(
+  now: TokenList<Token, State>,
+  before: TokenList<Token, State>,
+  was: TokenList<Token, State>,
+  splices: [Splice],
+  rescans: [Rescan<Token, State>],
+  done: Int,
+) {
+  spec found = rescans[done]
+  spec added = before.count() - was.count()
+  spec first = found.first + added
+  spec shift = shift_of(splices, found.next_edit) - shift_of(splices, found.first_edit)
+
+  require 0 <= done < rescans.size, is_committed(before, was, splices, rescans, done)
+  require follow_on(rescans, was, splices), found.fits(was, splices)
+  require is_replaced(now, before, first, found.kept_from + added, found.scans, shift)
+
+  claim is_committed(now, was, splices, rescans, done + 1)
+
+  (kept, next_edit) = (kept_after(rescans, done), edits_after(rescans, done))
+  prove found.follows(was, splices, kept, next_edit)
+  skipped_are_kept(was, splices, kept, found.first, next_edit)
+  prove has_tail(now, was, found.kept_from, shift_of(splices, found.next_edit))
+  prove 0 <= kept + added <= first <= now.gap()
+  prove every index in 0..=first { identical(now.state_at(index), before.state_at(index)) }
+  prove every index in kept + added..=first { now.state_at(index) == was.state_at(index - added) }
+  prove are_accounted_for(before, kept + added, was, splices, rescans)
+  prove every index in 0..now.gap() {
+    is_accounted_for(
+      now.scan_at(index),
+      now.start_at(index),
+      now.state_at(index),
+      was,
+      splices,
+      rescans,
+    )
+  } by {
+    (scan, start, state) = (now.scan_at(index), now.start_at(index), now.state_at(index))
+    if index >= first {
+      prove is_new_token(scan, start, state, was, splices, found, index - first)
+    } else if index >= kept + added {
+      prove is_old_token(scan, start, state, was, splices, index - added, next_edit)
+    } else {
+      prove identical(scan, before.scan_at(index)) and start == before.start_at(index)
+    }
+  }
+
+  prove are_accounted_for(now, now.gap(), was, splices, rescans)
+}
+
+// The old tokens after the last rescan are all kept.
+proof fn all_are_committed<Token: Owned, State: Owned + Equal>(
+  now: TokenList<Token, State>,
+  was: TokenList<Token, State>,
+  splices: [Splice],
+  rescans: [Rescan<Token, State>],
+) {
+  require is_committed(now, was, splices, rescans, rescans.size)
+  require edits_after(rescans, rescans.size) == splices.size
+  claim are_accounted_for(now, now.count(), was, splices, rescans)
+
+  (kept, added) = (kept_after(rescans, rescans.size), now.count() - was.count())
+  skipped_are_kept(was, splices, kept, was.count(), splices.size)
+  prove are_accounted_for(now, kept + added, was, splices, rescans)
+  prove every index in kept + added..now.count() {
+    is_accounted_for(
+      now.scan_at(index),
+      now.start_at(index),
+      now.state_at(index),
+      was,
+      splices,
+      rescans,
+    )
+  } by {
+    (scan, start, state) = (now.scan_at(index), now.start_at(index), now.state_at(index))
+    prove is_old_token(scan, start, state, was, splices, index - added, splices.size)
+  }
+}
+
+proof fn accounted_for_are_current<Token: Owned, State: Owned + Equal>(
+  tokens: TokenList<Token, State>,
+  was: TokenList<Token, State>,
+  splices: [Splice],
+  rescans: [Rescan<Token, State>],
+  now: [u8],
+  scanner: Scanner<Token, State>,
+) {
+  require are_accounted_for(tokens, tokens.count(), was, splices, rescans)
+  require every found in rescans { found.is_scan_of(was, splices, now, scanner) }
+  claim if depends_only_on_what_it_saw(scanner) and stay_current(was, splices, now, scanner) {
+    every index in 0..tokens.count() { is_current(tokens, index, now, scanner) }
+  }
+
+  if depends_only_on_what_it_saw(scanner) and stay_current(was, splices, now, scanner) {
+    prove every index in 0..tokens.count() { is_current(tokens, index, now, scanner) } by {
+      (scan, start, state) = (tokens.scan_at(index), tokens.start_at(index), tokens.state_at(index))
+      accounted_for_is_current(scan, start, state, was, splices, rescans, now, scanner)
+    }
+  }
+}
+
+proof fn accounted_for_is_current<Token: Owned, State: Owned + Equal>(
+  scan: Scan<Token, State>,
+  start: Int,
+  state: State,
+  was: TokenList<Token, State>,
+  splices: [Splice],
+  rescans: [Rescan<Token, State>],
+  now: [u8],
+  scanner: Scanner<Token, State>,
+) {
+  spec is_right = 0 <= start <= now.size and is_only_answer(now[start..], state, scanner, scan)
+
+  require is_accounted_for(scan, start, state, was, splices, rescans)
+  require every found in rescans { found.is_scan_of(was, splices, now, scanner) }
+  require depends_only_on_what_it_saw(scanner), stay_current(was, splices, now, scanner)
+
+  claim is_right
+
+  prove every next_edit in 0..=splices.size {
+    every index in 0..was.count() {
+      if is_old_token(scan, start, state, was, splices, index, next_edit) { is_right }
+    }
+  } by {
+    prove is_current_at(was, index, shift_of(splices, next_edit), now, scanner)
+  }
+
+  prove every found in rescans {
+    every index in 0..found.scans.size {
+      if is_new_token(scan, start, state, was, splices, found, index) { is_right }
+    }
+  } by {
+    prove found.is_scan_of(was, splices, now, scanner)
+    prove 0 <= start <= now.size and scans_as(now[start..], state, scanner, scan)
+  }
+}
