@@ -21,12 +21,15 @@ fn commit_all<Token: Owned + Copy + Equal, State: Owned + Copy + Equal>(
   proved require edits_after(rescans, rescans.size) == splices.size
   claim tokens.text_size() == new_size and identical(tokens.state_at(0), was.state_at(0))
   claim are_accounted_for(tokens, tokens.count(), was, splices, all)
+  claim after_changes(placed_tokens(was), result) == placed_tokens(tokens)
 
   old_count = tokens.count()
   old_size = tokens.start(old_count)
   var changes = List<Change<Token>>()
   for done, found in take rescans {
     invariant is_committed(tokens, was, splices, all, done)
+    invariant changes.size == done
+    invariant after_changes(placed_tokens(was), changes) == placed_tokens(tokens)
 
     spec before = tokens
     proof next_commit_fits(tokens, was, splices, all, done)
@@ -42,6 +45,7 @@ fn commit_all<Token: Owned + Copy + Equal, State: Owned + Copy + Equal>(
       describe_change(tokens, scans, kept_from + added, head.new_start, untouched, shift)
     )
     tokens.replace(kept_from + added, scans)
+    proof change_leads_to(changes[done], before, tokens)
     prove is_replaced(tokens, before, first + added, kept_from + added, all[done].scans, shift)
     proof one_more_is_committed(tokens, before, was, splices, all, done)
   }

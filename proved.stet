@@ -4,8 +4,8 @@
 // that its callers pass.
 import ./cursor { depends_only_on_what_it_saw }
 import ./relex {
-  Document, InvalidEdit, Scanner, Stalled, agrees_with_full_scan, plain_scan_finishes,
-  plain_scan_reaches_restart, rescan_is_up_to_date,
+  Document, Edit, InvalidEdit, Scanner, Stalled, after_changes, agrees_with_full_scan, placed,
+  placed_alike, plain_scan_finishes, plain_scan_reaches_restart, rescan_is_up_to_date,
 }
 import ./scripted { Script, scans_alike }
 
@@ -25,6 +25,30 @@ pub fn change_gives_new_tokens(
   spans == document.spans()
 }
 
+// Applying a call's changes to the old tokens, one by one in order or all at once, gives the new
+// ones.
+pub fn changes_give_new_tokens(
+  edit document: Document<Int, Int>,
+  edits: [Edit],
+  scanner: Scanner<Int, Int>,
+) -> Bool {
+  claim if succeeds { result }
+
+  var at_once = document.spans(), one_by_one = document.spans()
+  revision = document.replace_many(edits, scanner)
+  for done, change in revision.changes {
+    invariant after_changes(placed(at_once), revision.changes[..done]) == placed(one_by_one)
+
+    change.apply(edit one_by_one)
+  }
+
+  revision.apply(edit at_once)
+  spans = document.spans()
+  proof placed_alike(one_by_one, spans)
+  proof placed_alike(at_once, spans)
+  one_by_one == spans and at_once == spans
+}
+
 // Both ways of finding the token at a position give the same one.
 pub fn lookups_agree(document: Document<Int, Int>, position: Size) -> Bool {
   claim result
@@ -33,8 +57,6 @@ pub fn lookups_agree(document: Document<Int, Int>, position: Size) -> Bool {
   index = document.index_at(position) else return found.is_empty()
   found.size == 1 and document.get(index) == found[0]
 }
-
-pub data Edit { start: Int, end: Int, inserted: Text }
 
 // After any edits, the tokens and their positions match a full scan. An edit along the way is only
 // refused if its range is invalid, or if a full scan of the edited text would stall.
@@ -103,7 +125,7 @@ fn is_refused_like_full_scan(
   text = document.text()
   var expected: Refusal? = :invalid
   if step.start <= step.end and text.is_boundary(step.start) and text.is_boundary(step.end) {
-    edited = text[..step.start] + step.inserted + text[step.end..]
+    edited = text[..step.start] + step.text + text[step.end..]
     proof plain_scan_reaches_restart(was, step.start, edited.bytes, scanner)
     expected = none
     _ = Document<Int, Int>.new(edited, initial_state, scanner) catch stall {
@@ -111,7 +133,7 @@ fn is_refused_like_full_scan(
     }
   }
 
-  _ = document.replace(step.start, step.end, step.inserted, scanner) catch e {
+  _ = document.replace(step.start, step.end, step.text, scanner) catch e {
     return expected == match e {
       InvalidEdit(_) => Refusal.invalid
       Stalled(stall) => :stalled(stall.position)

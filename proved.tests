@@ -41,10 +41,10 @@ test "a script is a working scanner" {
 
 test "a script's tokens match a full scan after accepted and refused edits" {
   edits = [
-    Edit { start: 7, end: 7, inserted: "é" },
-    Edit { start: 8, end: 8, inserted: "a" },
-    Edit { start: 1, end: 1, inserted: "?" },
-    Edit { start: 5, end: 6, inserted: "" },
+    Edit { start: 7, end: 7, text: "é" },
+    Edit { start: 8, end: 8, text: "a" },
+    Edit { start: 1, end: 1, text: "?" },
+    Edit { start: 5, end: 6, text: "" },
   ]
   expect scripted_edits_match_full_scan("ab$.ab$", 0, edits, sample_script())
 }

@@ -4,7 +4,7 @@
 
 pub module
 
-part edits, rescan, describe, terms, edit_terms, rescan_terms
+part edits, rescan, describe, terms, edit_terms, rescan_terms, change_terms
 
 import ./cursor {
   Scan, depends_only_on_what_it_saw, is_only_answer, look_the_same, scan_one, scans_as,
@@ -46,11 +46,15 @@ pub fn Change.apply<Token: Owned + Copy>(self, edit spans: List<Span<Token>>) {
     is_shifted(was[index - @inserted.size + @removed], spans[index], @shift)
   }
 
+  claim identical(after_change(placed(was), self), some(placed(spans)))
+
   shift_all(edit spans[@first + @removed..], @shift)
   spans.replace_range(@first, @first + @removed, @inserted)
 }
 
 fn shift_all<Token: Owned>(edit spans: [Span<Token>], shift: Int) {
+  claim every index, span in spans { is_shifted((old spans)[index], span, shift) }
+
   for edit span in spans {
     span.start += shift
     span.end += shift
@@ -88,17 +92,29 @@ pub data Revision<Token: Owned> { changes: List<Change<Token>>, undo: List<Edit>
 // Turns the list of tokens from before the edits into the list after them, as applying each change
 // in order would, but in one pass.
 pub fn Revision.apply<Token: Owned + Copy>(self, edit spans: List<Span<Token>>) {
+  claim identical(after_changes(placed(old spans), @changes), some(placed(spans)))
+
   if @changes.is_empty() { return }
 
   // Only the part from the first change to the last is rebuilt.
   first = @changes[0].first
   var rebuilt = List<Span<Token>>(), kept_from = first, shift = 0
-  for change in @changes {
+  for done, change in @changes {
+    invariant first <= kept_from
+    invariant if kept_from <= spans.size {
+      so_far = partly_rebuilt(spans, first, rebuilt, kept_from, shift)
+      identical(after_changes(placed(spans), @changes[..done]), some(so_far))
+    }
+
     kept_to = kept_from + change.first - (first + rebuilt.size)
-    for span in spans[kept_from..kept_to] {
+    spec before = rebuilt
+    for offset, span in spans[kept_from..kept_to] {
+      invariant is_extended(rebuilt, before, spans[kept_from..kept_from + offset], shift)
+
       rebuilt.push(Span { token: span.token, start: span.start + shift, end: span.end + shift })
     }
 
+    proof rebuilds_one_more(spans, first, before, rebuilt, kept_from, shift, change)
     rebuilt.extend(change.inserted)
     kept_from = kept_to + change.removed
     shift += change.shift
@@ -287,6 +303,10 @@ pub fn Document.replace_many(
     @is_up_to_date(scanner)
   }
 
+  claim if succeeds {
+    after_changes(placed_tokens(was.tokens), result.changes) == placed_tokens(@tokens)
+  }
+
   // The undo list says where each new text lies, and what it replaced.
   claim if succeeds {
     result.undo.size == edits.size
@@ -311,6 +331,7 @@ pub fn Document.replace_many(
   }
 
   spec all = rescans
+  prove identical(placed_tokens(old_tokens), placed_tokens(was.tokens))
   changes = commit_all(edit @tokens, rescans, splices)
   proof accounted_for_are_current(@tokens, old_tokens, splices, all, now, scanner)
   Revision { changes, undo }
@@ -378,6 +399,7 @@ pub fn Document.index_at(self, position: Int) -> Size? {
 pub fn Document.spans(self) -> List<Span<Token>> {
   claim result.size == @token_count()
   claim every index, span in result { is_span_of(span, @tokens, index) }
+  claim identical(placed(result), placed_tokens(@tokens))
 
   // No token is empty, and together they cover the text with no gap or overlap.
   claim every index, span in result {
