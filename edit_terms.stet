@@ -70,7 +70,7 @@ spec fn can_make(text: [u8], edits: [Edit]) -> Bool {
 }
 
 // Where the first `count` edits end.
-spec fn end_of_edits(edits: [Edit], count: Int) -> Int {
+internal spec fn end_of_edits(edits: [Edit], count: Int) -> Int {
   require 0 <= count <= edits.size
 
   if count == 0 { 0 } else { edits[count - 1].end }
@@ -81,7 +81,7 @@ internal spec fn edited_text(text: [u8], edits: [Edit]) -> [u8] {
   edited_up_to(text, edits, edits.size) + part_of(text, end_of_edits(edits, edits.size), text.size)
 }
 
-spec fn edited_up_to(text: [u8], edits: [Edit], count: Int) -> [u8] {
+internal spec fn edited_up_to(text: [u8], edits: [Edit], count: Int) -> [u8] {
   require 0 <= count <= edits.size
   decreases count
 
@@ -218,5 +218,41 @@ proof fn splices_are_in_order(
     splice.new_start == splice.start + shift_of(splices, index)
   } by {
     prove undoes_edit(undo, now, edits, was, index)
+  }
+}
+
+// An undo list is valid and already in text order, and makes the old text.
+internal proof fn undo_is_acceptable(
+  undo: [Edit],
+  order: [Size],
+  now: [u8],
+  edits: [Edit],
+  was: [u8],
+) {
+  require undo.size == edits.size, undoes(undo, now, edits, was), is_text_order(order, undo)
+  claim are_valid(now, undo, undo.size) and are_apart(undo, order, undo.size)
+  claim edited_text(now, arranged(undo, order)) == was
+
+  undo_goes_both_ways(undo, now, edits, was)
+  prove every place in 1..order.size { order[place - 1] < order[place] } by {
+    prove comes_before(undo, order[place - 1], order[place])
+  }
+
+  rising_indexes_are_in_place(order)
+  prove arranged(undo, order) == undo
+}
+
+proof fn rising_indexes_are_in_place(order: [Size]) {
+  require every place in 1..order.size { order[place - 1] < order[place] }
+  require every index in order { index < order.size }
+  decreases order.size
+  claim every place, index in order { index == place }
+
+  if order.size > 0 {
+    prove every place in 0..order.size {
+      every earlier in 0..place { order[earlier] < order[place] }
+    }
+
+    rising_indexes_are_in_place(order[..order.size - 1])
   }
 }

@@ -29,7 +29,7 @@ fn checked_in_order(content: GapText, edits: [Edit]) -> List<Edit> fails Invalid
 }
 
 // Returns the edits' indexes by start, then end, then place in the list.
-fn text_order(edits: [Edit]) -> List<Size> {
+internal fn text_order(edits: [Edit]) -> List<Size> {
   claim is_text_order(result, edits)
 
   var order = List<Size>.filled_by(edits.size, index => index)

@@ -4,8 +4,10 @@
 // that its callers pass.
 import ./cursor { depends_only_on_what_it_saw }
 import ./relex {
-  Document, Edit, InvalidEdit, Scanner, Stalled, after_changes, agrees_with_full_scan, placed,
-  placed_alike, plain_scan_finishes, plain_scan_reaches_restart, rescan_is_up_to_date,
+  Document, Edit, InvalidEdit, InvalidEditAt, Overlap, Scanner, Stalled, after_changes,
+  agrees_with_full_scan, are_apart, are_valid, arranged, edited_text, edited_up_to, end_of_edits,
+  placed, placed_alike, plain_scan_finishes, plain_scan_reaches_restart, rescan_is_up_to_date,
+  text_order, undo_is_acceptable,
 }
 import ./scripted { Script, scans_alike }
 
@@ -58,52 +60,136 @@ pub fn lookups_agree(document: Document<Int, Int>, position: Size) -> Bool {
   found.size == 1 and document.get(index) == found[0]
 }
 
-// After any edits, the tokens and their positions match a full scan. An edit along the way is only
-// refused if its range is invalid, or if a full scan of the edited text would stall.
+pub type Call = replace(Edit) | replace_many(List<Edit>)
+
+// After any edits, the tokens and their positions match a full scan. A call along the way is
+// refused exactly when a range is invalid, two overlap, or a full scan of the finished text would
+// stall.
 pub fn edits_match_full_scan(
   text: Str,
   initial_state: Int,
-  edits: [Edit],
+  calls: [Call],
   scanner: Scanner<Int, Int>,
 ) -> Bool {
   claim if succeeds and depends_only_on_what_it_saw(scanner) { result }
 
-  compare_with_full_scan(text, initial_state, edits, scanner)
+  compare_with_full_scan(text, initial_state, calls, scanner)
 }
 
 // The same with no condition, for any scanner that does nothing but make the cursor's calls.
 pub fn scripted_edits_match_full_scan(
   text: Str,
   initial_state: Int,
+  calls: [Call],
+  script: Script,
+) -> Bool {
+  claim if succeeds { result }
+
+  proof scans_alike(script)
+  compare_with_full_scan(text, initial_state, calls, (state, edit cursor) => {
+    script.scan(state, edit cursor)
+  })
+}
+
+// After any calls, passing an undo list straight back is never refused, and restores the text and
+// the tokens.
+pub fn undo_restores(
+  text: Str,
+  initial_state: Int,
+  calls: [Call],
+  edits: [Edit],
+  scanner: Scanner<Int, Int>,
+) -> Bool {
+  claim if succeeds and depends_only_on_what_it_saw(scanner) { result }
+
+  edit_and_undo(text, initial_state, calls, edits, scanner)
+}
+
+// The same with no condition, for any scanner that does nothing but make the cursor's calls.
+pub fn scripted_undo_restores(
+  text: Str,
+  initial_state: Int,
+  calls: [Call],
   edits: [Edit],
   script: Script,
 ) -> Bool {
   claim if succeeds { result }
 
   proof scans_alike(script)
-  compare_with_full_scan(text, initial_state, edits, (state, edit cursor) => {
+  edit_and_undo(text, initial_state, calls, edits, (state, edit cursor) => {
     script.scan(state, edit cursor)
   })
 }
 
-fn compare_with_full_scan(
+// It only fails if the first text stalls, or `edits` is refused.
+fn edit_and_undo(
   text: Str,
   initial_state: Int,
+  calls: [Call],
   edits: [Edit],
   scanner: Scanner<Int, Int>,
 ) -> Bool {
   claim if succeeds and depends_only_on_what_it_saw(scanner) { result }
 
   var document = Document<Int, Int>.new(text, initial_state, scanner)
-  for step in edits {
-    invariant if depends_only_on_what_it_saw(scanner) { document.is_up_to_date(scanner) }
+  if not make_calls(edit document, initial_state, calls, scanner) { return false }
 
-    if not is_refused_like_full_scan(edit document, initial_state, step, scanner) { return false }
-  }
+  // The tokens before and after are the same because both are those of this scan.
+  proof plain_scan_finishes(document, scanner)
+  fresh = Document<Int, Int>.new(document.text(), initial_state, scanner) catch _ { return false }
+  before = copy document
+  undo = document.replace_many(edits, scanner).undo
+  spec ordered = arranged(edits, text_order(edits))
+  proof undo_is_acceptable(undo, text_order(undo), document.bytes(), ordered, before.bytes())
+  _ = document.replace_many(undo, scanner) catch _ { return false }
+  proof agrees_with_full_scan(before, fresh, scanner)
+  proof agrees_with_full_scan(document, fresh, scanner)
+  document.text() == before.text()
+    and document.spans() == before.spans()
+    and document.final_state() == before.final_state()
+}
 
+fn compare_with_full_scan(
+  text: Str,
+  initial_state: Int,
+  calls: [Call],
+  scanner: Scanner<Int, Int>,
+) -> Bool {
+  claim if succeeds and depends_only_on_what_it_saw(scanner) { result }
+
+  var document = Document<Int, Int>.new(text, initial_state, scanner)
+  if not make_calls(edit document, initial_state, calls, scanner) { return false }
   fresh = Document<Int, Int>.new(document.text(), initial_state, scanner)
   proof agrees_with_full_scan(document, fresh, scanner)
   document.spans() == fresh.spans() and document.final_state() == fresh.final_state()
+}
+
+// Tries each call, and returns whether each was refused just when it had to be.
+fn make_calls(
+  edit document: Document<Int, Int>,
+  initial_state: Int,
+  calls: [Call],
+  scanner: Scanner<Int, Int>,
+) -> Bool {
+  spec is_covered = depends_only_on_what_it_saw(scanner) and (old document).is_up_to_date(scanner)
+
+  proved require document.initial_state() == initial_state
+  claim document.initial_state() == initial_state
+  claim if is_covered { result and document.is_up_to_date(scanner) }
+
+  for call in calls {
+    invariant if is_covered { document.is_up_to_date(scanner) }
+
+    is_right = match call {
+      :replace(step) => is_refused_like_full_scan(edit document, initial_state, step, scanner)
+      :replace_many(edits) =>
+        are_refused_like_full_scan(edit document, initial_state, edits, scanner)
+    }
+
+    if not is_right { return false }
+  }
+
+  true
 }
 
 // Tries an edit, and returns whether it was refused just when it had to be: as invalid if the text
@@ -143,6 +229,70 @@ fn is_refused_like_full_scan(
   proof rescan_is_up_to_date(document, was, scanner)
   proof plain_scan_finishes(document, scanner)
   expected is none
+}
+
+// The same for a list of edits, which is also invalid if two overlap.
+fn are_refused_like_full_scan(
+  edit document: Document<Int, Int>,
+  initial_state: Int,
+  edits: [Edit],
+  scanner: Scanner<Int, Int>,
+) -> Bool {
+  spec was = old document
+
+  proved require document.initial_state() == initial_state
+  claim document.initial_state() == initial_state
+  claim if depends_only_on_what_it_saw(scanner) and was.is_up_to_date(scanner) {
+    result and document.is_up_to_date(scanner)
+  }
+
+  var expected: Refusal? = :invalid
+  if finished_text(document.text(), edits) is some(edited) {
+    expected = none
+    _ = Document<Int, Int>.new(edited, initial_state, scanner) catch stall {
+      expected = :stalled(stall.position)
+    }
+  }
+
+  _ = document.replace_many(edits, scanner) catch e {
+    return expected == match e {
+      InvalidEditAt(_) | Overlap(_) => Refusal.invalid
+      Stalled(stall) => :stalled(stall.position)
+    }
+  }
+
+  proof plain_scan_finishes(document, scanner)
+  expected is none
+}
+
+// Makes the edits in a plain text. It's none if one is invalid, or two overlap.
+fn finished_text(text: Str, edits: [Edit]) -> Text? {
+  claim (result is not none)
+    == (are_valid(text, edits, edits.size) and are_apart(edits, text_order(edits), edits.size))
+  claim if result is some(edited) {
+    edited.bytes == edited_text(text, arranged(edits, text_order(edits)))
+  }
+
+  for step in edits {
+    if step.start > step.end or not text.is_boundary(step.start) or not text.is_boundary(step.end) {
+      return none
+    }
+  }
+
+  order = text_order(edits)
+  var edited = "", kept_from = 0
+  for done, index in order {
+    invariant are_apart(edits, order, done)
+      and kept_from == end_of_edits(arranged(edits, order), done)
+    invariant edited.bytes == edited_up_to(text, arranged(edits, order), done)
+
+    step = edits[index]
+    if kept_from > step.start { return none }
+    edited.add(text[kept_from..step.start] + step.text)
+    kept_from = step.end
+  }
+
+  edited + text[kept_from..]
 }
 
 type Refusal = invalid | stalled(Size)

@@ -46,5 +46,15 @@ test "a script's tokens match a full scan after accepted and refused edits" {
     Edit { start: 1, end: 1, text: "?" },
     Edit { start: 5, end: 6, text: "" },
   ]
-  expect scripted_edits_match_full_scan("ab$.ab$", 0, edits, sample_script())
+  one_by_one = edits.map(step => Call.replace(step))
+  expect scripted_edits_match_full_scan("ab$.ab$", 0, one_by_one, sample_script())
+
+  // These are invalid, overlapping, stalled and accepted.
+  pairs = [(0, 1), (3, 3), (2, 3), (0, 3)].map(((a, b)) => Call.replace_many([edits[a], edits[b]]))
+  expect scripted_edits_match_full_scan("ab$.ab$", 0, pairs + one_by_one, sample_script())
+}
+
+test "a script's edits can be undone" {
+  edits = [Edit { start: 7, end: 7, text: "é" }, Edit { start: 0, end: 1, text: "" }]
+  expect scripted_undo_restores("ab$.ab$", 0, [], edits, sample_script())
 }

@@ -2,7 +2,7 @@
 
 part of relex
 
-spec fn Document.bytes(self) -> [u8] { @content.bytes() }
+internal spec fn Document.bytes(self) -> [u8] { @content.bytes() }
 
 internal spec fn Document.initial_state(self) -> State { @tokens.state_at(0) }
 
