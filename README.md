@@ -39,6 +39,7 @@ Positions count UTF-8 bytes, and a range doesn't include its end. A `Span` is a 
 |-|-|
 | `Document.new(text, state, scanner)` | Scans a whole text. |
 | `replace(start, end, text, scanner)` | Inserts, deletes or replaces text, and returns a `Change`. |
+| `replace_many(edits, scanner)` | Makes several edits at once, and returns a `Revision`. |
 | `get(index)`, `token_count()`, `spans()` | Return a token, their number, or all of them. |
 | `index_at(position)`, `spans_in(start, end)` | Find the token at a position, or those in a range, such as the screen. |
 | `text()`, `slice(start, end)`, `text_size()`, `is_boundary(position)` | Read the text. `slice` panics unless its ends are boundaries, in order. |
@@ -47,6 +48,35 @@ Positions count UTF-8 bytes, and a range doesn't include its end. A `Span` is a 
 A `Change` says that from index `first`, `removed` old tokens gave way to the spans in `inserted`, and that all later ones moved by `shift` bytes. If you keep your own list of spans, `change.apply(edit spans)` updates it. A change includes every token whose text was edited, even if its value is the same. It leaves out the tokens at either end that were rescanned and came out the same.
 
 `replace` fails with `InvalidEdit` if the range is reversed, is outside the text or splits a character. Both it and `new` fail with `Stalled` if the scanner returns a token of no size. A failure changes nothing.
+
+## Several edits at once
+For several carets, a rename or a formatter, import `Edit` too, and pass a list. Either all the edits are made, or none is.
+
+```stet
+var document = Document<Token, Bool>.new("say 'hi' twice", false, scan)
+var spans = document.spans()
+
+edits = [Edit { start: 9, end: 14, text: "no" }, Edit { start: 0, end: 3, text: "shout" }]
+revision = document.replace_many(edits, scan)  // shout 'hi' no
+revision.apply(edit spans)                     // This updates your own list in one pass.
+for step in revision.undo { Console.print("caret at {step.end}") }  // 5, then 13
+
+document.replace_many(revision.undo, scan).apply(edit spans)  // say 'hi' twice
+```
+
+Every range is in the text from before the call. The list may be in any order, and edits may touch. New texts land in *text order*, which is by start, then end, then place in the list.
+
+- **`revision.changes`** has a `Change` for each rescan, in order, even if it's empty. A rescan that reaches the following edit's start takes that edit in too, so there may be fewer changes than edits. Each counts those before it as applied, so its `first` and `inserted` are those of the finished document. Its `shift` is that of its own edits.
+- **`revision.apply(edit spans)`** does the same as applying each change in order, without a pass over your list for each.
+- **`revision.undo`** has an edit for each of yours, in text order: the range where its new text now lies, and the text that it replaced.
+
+The call fails with the first of these that applies:
+
+| Failure | When |
+|-|-|
+| `InvalidEditAt { index, reason }` | An edit is invalid. It names the first in the list, and `reason` is an `InvalidEdit`. |
+| `Overlap { earlier, later }` | An edit ends after the next in text order starts. It names the first such pair, by their indexes in the list. |
+| `Stalled { position }` | A full scan of the finished text would stall there. The scanner never sees a partly edited text. |
 
 ## Scanners
 A scanner takes a state and a cursor, consumes at least one character, and returns a token and the next state. It's never called at the end of the text. Whitespace needs a token too, and so does text that's in error.
@@ -65,36 +95,44 @@ A scanner takes a state and a cursor, consumes at least one character, and retur
 ## Speed
 An edit costs the rescanning, plus the distance from the last edit, since the text and the tokens are kept in gap buffers. Opening a comment may rescan to the end. A token that looked far ahead, such as an unclosed quote, makes each edit in its view rescan from that token.
 
+`replace_many` also costs a sort of its edits, and the distance from the first to the last. Applying a `Change` or a whole `Revision` costs one pass over your list, from the first changed token on.
+
 A cursor call doesn't get slower as a token gets longer. `peek(ahead)` has to step over the characters between, but peeks from one position share that work. It starts again once you consume, so to look far ahead as you go, use `mark_end`.
 
-test/large.stet uses 10 MB of text with 4.6 million tokens. A full scan takes about 200 ms, a keystroke under 1 µs, and an edit at a random place about 7 ms. The first jump across half of the text takes about 85 ms.
+test/large.stet uses 10 MB of text with 4.6 million tokens. A full scan takes about 200 ms, a keystroke under 1 µs, and an edit at a random place about 7 ms. The first jump across half of the text takes about 85 ms. Making 100,000 shuffled edits in one call, and updating a list of spans, takes two or three times as long as a full scan. A keystroke at three nearby carets takes a few µs.
 
 ## What's proved
 The proofs use Int for your tokens and states, so they say nothing about an `==` of your own. Unless one says otherwise, they cover calls that return, and don't rule out a panic or a scanner that loops forever.
 
 **For any scanner:**
-- Applying a change to the old tokens gives the new ones, and no token that an edit reached into is left out of it. It's as small as that allows: it never begins or ends by replacing a token that's clear of the edit with an equal one of the same size.
+- Applying the change from `replace` to the old tokens gives the new ones, and no token that an edit reached into is left out of it. It's as small as that allows: it never begins or ends by replacing a token that's clear of the edit with an equal one of the same size.
 - An edit is refused as invalid exactly when its range is. Any refusal leaves the text and the tokens as they were.
 - `new` fails exactly when a plain scan stalls, and says where.
 - An accepted edit replaces just its range. No token is empty, and they cover the text with no gap or overlap. `get`, `spans`, `spans_in` and `index_at` agree with one another.
 - `replace` first runs the scanner at the earliest token that looked at the edit, and after that only where its last token ended. It never runs it at an old boundary, at or beyond the edit's end, in an equal state. This leaves out a scanner that makes documents of its own.
+
+**For `replace_many`, with any scanner:**
+- It's refused as invalid or overlapping exactly when the table above says, and names those edits and that reason. Any refusal leaves the text and the tokens as they were.
+- Otherwise the text is what the edits make in text order, and the undo list has where each new text lies and what it replaced.
+- Applying its changes to the old tokens, one by one or all at once, gives the new ones.
 
 **For the cursor:** what each call returns, what it consumes, and exactly how far it records having looked. A call never panics. For `eat_while`, that's with a test that depends only on its character.
 
 **For any scanner that does nothing but make the cursor's calls:**
 - A token and the next state are what the scanner returned. The token ends between characters, at the last mark or else after what was consumed, and keeps just the lookahead that the cursor recorded.
 - The scanner's answer depends only on its state and on the text that the cursor recorded.
-- After any edits, the tokens, their positions and the final state match a full scan.
-- A valid edit is refused exactly when a full scan of the edited text would stall, and with the same position.
+- After any calls of `replace` and `replace_many`, the tokens, their positions and the final state match a full scan.
+- A valid edit, or a list of them with no overlap, is refused exactly when a full scan of the finished text would stall, and with the same position.
+- Passing an undo list straight back is never refused, and restores the text, the tokens and the final state.
 
-Those are proved of every script of calls in which each answer chooses what comes next (scripted.stet). The last two are also proved of any other scanner, provided that its answer depends only on its state and on what was recorded. That your scanner can do no more than a script isn't proved. It rests on the compiler, which refuses one that copies the cursor, reads its fields, changes a variable outside itself or uses a port.
+Those are proved of every script of calls in which each answer chooses what comes next (scripted.stet). The last three are also proved of any other scanner, provided that its answer depends only on its state and on what was recorded. That your scanner can do no more than a script isn't proved. It rests on the compiler, which refuses one that copies the cursor, reads its fields, changes a variable outside itself or uses a port.
 
 ## What's only tested
 - test/misuse.sh checks that the compiler refuses those scanners, and that the cursor has no public field, and no call that the proof leaves out.
-- tests/model.tests makes up edits and scanners, which use every cursor call, and compares each result with a plain full scan. Beyond what's proved, it checks that no call on a document panics, and which reason an `InvalidEdit` gives. Its tokens have their own `==`, and one of its `eat_while` tests keeps a count.
+- tests/model.tests makes up edits and scanners, which use every cursor call, and compares each result with a plain full scan. Beyond what's proved, it checks that no call on a document panics, and which reason `replace` gives for an invalid edit. For `replace_many`, it checks where each rescan starts and stops, and that each gives one change, which has every edited token and is trimmed as `replace` would trim it. That the scanner only ever sees the finished text is tested by its tokens and stalls. Its tokens have their own `==`, and one of its `eat_while` tests keeps a count.
 - tests/own_types.tests has tokens and states that hold a Text, a float, a List and a Set, and a scanner that makes documents of its own.
 - tests/long_tokens.tests checks that no cursor call slows down in a token of 1 MB, and that peeks share their work.
-- test/large.stet checks that typing in a large text is far cheaper than scanning it. Other tests cover the failures' messages and the demos.
+- test/large.stet checks that typing in a large text is far cheaper than scanning it, at one caret or three, and that 100,000 edits in one call take under 20 full scans, which leaves room for a busy machine. Other tests cover the failures' messages and the demos.
 
 ## What's checked at run time
 Positions are checked for overflow and for being between characters, and the arguments of `slice` and `Change.apply` for being in range. Each of those panics if it fails.
