@@ -296,6 +296,65 @@ spec fn is_committed<Token: Owned, State: Owned + Equal>(
     and are_accounted_for(tokens, stop, was, splices, rescans)
 }
 
+// What `are_in_order` says of one edit and its neighbours.
+proof fn splice_is_in_order(splices: [Splice], old_size: Int, new_size: Int, index: Int) {
+  spec splice = splices[index]
+
+  require are_in_order(splices, old_size, new_size), 0 <= index < splices.size
+
+  claim new_size == old_size + shift_of(splices, splices.size)
+  claim splices[splices.size - 1].end <= old_size
+  claim splice.start <= splice.end <= old_size and splice.new_start <= splice.new_end <= new_size
+  claim splice.new_start == splice.start + shift_of(splices, index)
+  claim every earlier in 0..index {
+    splices[earlier].start <= splices[earlier].end <= splice.start
+  }
+
+  claim if index + 1 < splices.size {
+    next = splices[index + 1]
+    splice.end <= next.start and next.new_start == next.start + shift_of(splices, index + 1)
+  }
+}
+
+// A rescan only has to try the last edit that it reached, and the first old boundary that it hasn't
+// passed.
+proof fn cannot_rejoin<Token: Owned, State: Owned + Equal>(
+  tokens: TokenList<Token, State>,
+  splices: [Splice],
+  new_size: Int,
+  first_edit: Size,
+  next_edit: Int,
+  kept_from: Int,
+  position: Int,
+  state: State,
+) {
+  spec old_position = position - shift_of(splices, next_edit)
+
+  require are_in_order(splices, tokens.text_size(), new_size)
+  require first_edit < next_edit <= splices.size, 0 <= kept_from <= tokens.count()
+  require next_edit == first_edit + 1 or splices[next_edit - 1].new_start <= position
+  require next_edit == splices.size or splices[next_edit].new_start > position
+  require if position >= splices[next_edit - 1].new_end {
+    (kept_from == 0 or tokens.start_at(kept_from - 1) < old_position)
+      and tokens.start_at(kept_from) >= old_position
+      and (tokens.start_at(kept_from) > old_position or tokens.state_at(kept_from) != state)
+  }
+
+  claim not could_rejoin(tokens, splices, first_edit, position, state)
+
+  prove every other in first_edit..splices.size {
+    if is_just_beyond(splices, other, position) { other == next_edit - 1 }
+  }
+
+  prove every index in 0..=tokens.count() {
+    if position >= splices[next_edit - 1].new_end and tokens.start_at(index) == old_position {
+      tokens.state_at(index) != state
+    }
+  } by {
+    starts_rise(tokens)
+  }
+}
+
 proof fn kept_stay_current<Token: Owned + Copy + Equal, State: Owned + Copy + Equal>(
   tokens: TokenList<Token, State>,
   was: Document<Token, State>,
