@@ -92,16 +92,6 @@ proof fn rebuilds_one_more<Token: Owned>(
     next = partly_rebuilt(spans, first, rebuilt + change.inserted, next_kept, shift + change.shift)
     identical(after_change(so_far, change), some(next))
   }
-
-  if next_kept <= spans.size {
-    tokens = partly_rebuilt(spans, first, before, kept_from, shift)
-    prove tokens.size == change.first + spans.size - kept_to
-    prove identical(tokens[..change.first], placed(spans[..first]) + placed(rebuilt))
-    prove identical(
-      shifted(tokens[change.first + change.removed..], change.shift),
-      shifted(placed(spans[next_kept..]), shift + change.shift),
-    )
-  }
 }
 
 proof fn change_leads_to<Token: Owned + Equal, State: Owned>(
@@ -116,8 +106,4 @@ proof fn change_leads_to<Token: Owned + Equal, State: Owned>(
 internal proof fn placed_alike<Token: Owned>(a: [Span<Token>], b: [Span<Token>]) {
   require identical(placed(a), placed(b))
   claim identical(a, b)
-
-  prove every index in 0..a.size { identical(a[index], b[index]) } by {
-    prove identical(placed(a)[index], placed(b)[index])
-  }
 }

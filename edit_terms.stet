@@ -124,18 +124,6 @@ spec fn undoes_edit(undo: [Edit], now: [u8], edits: [Edit], was: [u8], index: In
     and was[step.start..step.end] == back.text.bytes
 }
 
-proof fn apart_can_be_made(text: [u8], edits: [Edit], order: [Size]) {
-  require is_text_order(order, edits)
-  require are_valid(text, edits, edits.size), are_apart(edits, order, order.size)
-  claim can_make(text, arranged(edits, order))
-
-  prove every place in 0..order.size {
-    every earlier in 0..place { edits[order[earlier]].end <= edits[order[place]].start }
-  } by {
-    prove edits[order[earlier]].end <= edits[order[earlier + 1]].start
-  }
-}
-
 proof fn undoes_one_more(
   undo: [Edit],
   now: [u8],
@@ -155,19 +143,6 @@ proof fn undoes_one_more(
   require next == now[..back.start] + step.text.bytes + now[step.end + shift..]
 
   claim undoes(undo + [back], next, edits, was)
-
-  longer = undo + [back]
-  prove end_of_edits(edits, done) <= step.start and is_valid_range(was, step.start, step.end)
-  prove every earlier in undo { earlier.end <= back.start }
-  prove next[back.end..] == was[step.end..]
-  prove step.text.is_boundary(0)
-  prove is_valid_range(next, back.start, back.end)
-  prove can_make(next, longer)
-  prove every index in 0..done { undoes_edit(longer, next, edits, was, index) } by {
-    prove undoes_edit(undo, now, edits, was, index)
-  }
-
-  prove undoes_edit(longer, next, edits, was, done)
 }
 
 // Each text is what the other's edits make of it.
@@ -185,10 +160,7 @@ proof fn prefixes_go_both_ways(undo: [Edit], now: [u8], edits: [Edit], was: [u8]
   claim edited_up_to(was, edits, count) == part_of(now, 0, end_of_edits(undo, count))
   claim edited_up_to(now, undo, count) == part_of(was, 0, end_of_edits(edits, count))
 
-  if count > 0 {
-    prefixes_go_both_ways(undo, now, edits, was, count - 1)
-    prove undoes_edit(undo, now, edits, was, count - 1)
-  }
+  if count > 0 { prefixes_go_both_ways(undo, now, edits, was, count - 1) }
 }
 
 spec fn are_splices_of(splices: [Splice], edits: [Edit], undo: [Edit]) -> Bool {
@@ -212,13 +184,6 @@ proof fn splices_are_in_order(
   require are_splices_of(splices, edits, undo), can_make(was, edits), undoes(undo, now, edits, was)
   claim are_in_order(splices, was.size, now.size)
   claim now.size == was.size + shift_of(splices, splices.size)
-
-  prove can_make(now, undo)
-  prove every index, splice in splices {
-    splice.new_start == splice.start + shift_of(splices, index)
-  } by {
-    prove undoes_edit(undo, now, edits, was, index)
-  }
 }
 
 // An undo list is valid and already in text order, and makes the old text.
@@ -234,12 +199,7 @@ internal proof fn undo_is_acceptable(
   claim edited_text(now, arranged(undo, order)) == was
 
   undo_goes_both_ways(undo, now, edits, was)
-  prove every place in 1..order.size { order[place - 1] < order[place] } by {
-    prove comes_before(undo, order[place - 1], order[place])
-  }
-
   rising_indexes_are_in_place(order)
-  prove arranged(undo, order) == undo
 }
 
 proof fn rising_indexes_are_in_place(order: [Size]) {
@@ -248,11 +208,5 @@ proof fn rising_indexes_are_in_place(order: [Size]) {
   decreases order.size
   claim every place, index in order { index == place }
 
-  if order.size > 0 {
-    prove every place in 0..order.size {
-      every earlier in 0..place { order[earlier] < order[place] }
-    }
-
-    rising_indexes_are_in_place(order[..order.size - 1])
-  }
+  if order.size > 0 { rising_indexes_are_in_place(order[..order.size - 1]) }
 }

@@ -24,7 +24,6 @@ fn checked_in_order(content: GapText, edits: [Edit]) -> List<Edit> fails Invalid
     if edits[earlier].end > edits[later].start { fail Overlap { earlier, later } }
   }
 
-  proof apart_can_be_made(text, edits, order)
   order.map(index => edits[index])
 }
 
@@ -48,6 +47,7 @@ fn make_edits(edit content: GapText, edits: [Edit]) -> List<Edit> {
 
   var undo = List<Edit>(), shift = 0
   for done, step in edits {
+    // The text is the old one after the edits so far, which have moved the rest by `shift`.
     invariant undo.size == done and undoes(undo, content.bytes(), edits, was)
     invariant shift == end_of_edits(undo, done) - end_of_edits(edits, done)
 

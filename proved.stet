@@ -47,7 +47,6 @@ pub fn changes_give_new_tokens(
   revision.apply(edit at_once)
   spans = document.spans()
   proof placed_alike(one_by_one, spans)
-  proof placed_alike(at_once, spans)
   one_by_one == spans and at_once == spans
 }
 

@@ -342,10 +342,6 @@ proof fn cannot_rejoin<Token: Owned, State: Owned + Equal>(
 
   claim not could_rejoin(tokens, splices, first_edit, position, state)
 
-  prove every other in first_edit..splices.size {
-    if is_just_beyond(splices, other, position) { other == next_edit - 1 }
-  }
-
   prove every index in 0..=tokens.count() {
     if position >= splices[next_edit - 1].new_end and tokens.start_at(index) == old_position {
       tokens.state_at(index) != state
@@ -376,9 +372,6 @@ proof fn kept_stay_current<Token: Owned + Copy + Equal, State: Owned + Copy + Eq
         }
       }
     } by {
-      prove is_current(was.tokens, index, was.bytes(), scanner)
-      prove is_current(tokens, index, was.bytes(), scanner)
-      token_is_in_text(tokens, index)
       scan = tokens.scan_at(index)
       sees_no_edit(
         splices,
@@ -392,17 +385,6 @@ proof fn kept_stay_current<Token: Owned + Copy + Equal, State: Owned + Copy + Eq
       )
     }
   }
-}
-
-proof fn token_is_in_text<Token: Owned, State: Owned>(tokens: TokenList<Token, State>, index: Int) {
-  spec scan = tokens.scan_at(index)
-
-  require 0 <= index < tokens.count()
-
-  claim 0 < scan.size <= scan.looked and 0 <= tokens.start_at(index)
-  claim tokens.start_at(index) + scan.size == tokens.start_at(index + 1) <= tokens.text_size()
-
-  starts_rise(tokens)
 }
 
 // What's in view from `start` is the same after the edits, if it lies between two of them.
@@ -424,12 +406,6 @@ proof fn sees_no_edit(
   require next_edit == splices.size or start + looked <= splices[next_edit].start
 
   claim 0 <= new_start <= now.size and look_the_same(now[new_start..], was[start..], looked)
-
-  prove splices.size == edits.size == undo.size
-  prove shift_of(splices, next_edit)
-    == end_of_edits(undo, next_edit) - end_of_edits(edits, next_edit)
-  prove end_of_edits(edits, next_edit) <= start
-  if next_edit < splices.size { prove undoes_edit(undo, now, edits, was, next_edit) }
 }
 
 proof fn skipped_are_kept<Token: Owned, State: Owned>(
@@ -443,9 +419,6 @@ proof fn skipped_are_kept<Token: Owned, State: Owned>(
   require next_edit == splices.size or none_looked_at(tokens, kept, first, splices[next_edit].start)
   claim every index in kept..first { is_kept(tokens, splices, index, next_edit) }
   claim is_stop(tokens, splices, first, next_edit)
-
-  starts_rise(tokens)
-  if kept < first { token_is_in_text(tokens, first - 1) }
 }
 
 proof fn plain_scan_passes_kept<Token: Owned, State: Owned>(
@@ -470,9 +443,6 @@ proof fn plain_scan_passes_kept<Token: Owned, State: Owned>(
 
   if kept < first and stay_current(tokens, splices, now, scanner) {
     plain_scan_passes_kept(tokens, splices, kept, first - 1, next_edit, now, scanner)
-    token_is_in_text(tokens, first - 1)
-    prove is_kept(tokens, splices, first - 1, next_edit)
-    prove is_current_at(tokens, first - 1, shift, now, scanner)
   }
 }
 
@@ -552,9 +522,6 @@ proof fn next_commit_fits<Token: Owned, State: Owned + Equal>(
       and tokens.start_at(found.kept_from + added) == was.start_at(found.kept_from) + shift
       and splices[found.first_edit].new_start == splices[found.first_edit].start + shift
   }
-
-  prove found.follows(was, splices, kept_after(rescans, done), edits_after(rescans, done))
-  splice_is_in_order(splices, was.text_size(), new_size, found.first_edit)
 }
 
 proof fn one_more_is_committed<Token: Owned, State: Owned + Equal>(
@@ -579,11 +546,7 @@ proof fn one_more_is_committed<Token: Owned, State: Owned + Equal>(
   (kept, next_edit) = (kept_after(rescans, done), edits_after(rescans, done))
   prove found.follows(was, splices, kept, next_edit)
   skipped_are_kept(was, splices, kept, found.first, next_edit)
-  prove has_tail(now, was, found.kept_from, shift_of(splices, found.next_edit))
-  prove 0 <= kept + added <= first <= now.gap()
   prove every index in 0..=first { identical(now.state_at(index), before.state_at(index)) }
-  prove every index in kept + added..=first { now.state_at(index) == was.state_at(index - added) }
-  prove are_accounted_for(before, kept + added, was, splices, rescans)
   prove every index in 0..now.gap() {
     is_accounted_for(
       now.scan_at(index),
@@ -599,12 +562,8 @@ proof fn one_more_is_committed<Token: Owned, State: Owned + Equal>(
       prove is_new_token(scan, start, state, was, splices, found, index - first)
     } else if index >= kept + added {
       prove is_old_token(scan, start, state, was, splices, index - added, next_edit)
-    } else {
-      prove identical(scan, before.scan_at(index)) and start == before.start_at(index)
     }
   }
-
-  prove are_accounted_for(now, now.gap(), was, splices, rescans)
 }
 
 // The old tokens after the last rescan are all kept.
@@ -620,7 +579,6 @@ proof fn all_are_committed<Token: Owned, State: Owned + Equal>(
 
   (kept, added) = (kept_after(rescans, rescans.size), now.count() - was.count())
   skipped_are_kept(was, splices, kept, was.count(), splices.size)
-  prove are_accounted_for(now, kept + added, was, splices, rescans)
   prove every index in kept + added..now.count() {
     is_accounted_for(
       now.scan_at(index),
@@ -648,48 +606,5 @@ proof fn accounted_for_are_current<Token: Owned, State: Owned + Equal>(
   require every found in rescans { found.is_scan_of(was, splices, now, scanner) }
   claim if depends_only_on_what_it_saw(scanner) and stay_current(was, splices, now, scanner) {
     every index in 0..tokens.count() { is_current(tokens, index, now, scanner) }
-  }
-
-  if depends_only_on_what_it_saw(scanner) and stay_current(was, splices, now, scanner) {
-    prove every index in 0..tokens.count() { is_current(tokens, index, now, scanner) } by {
-      (scan, start, state) = (tokens.scan_at(index), tokens.start_at(index), tokens.state_at(index))
-      accounted_for_is_current(scan, start, state, was, splices, rescans, now, scanner)
-    }
-  }
-}
-
-proof fn accounted_for_is_current<Token: Owned, State: Owned + Equal>(
-  scan: Scan<Token, State>,
-  start: Int,
-  state: State,
-  was: TokenList<Token, State>,
-  splices: [Splice],
-  rescans: [Rescan<Token, State>],
-  now: [u8],
-  scanner: Scanner<Token, State>,
-) {
-  spec is_right = 0 <= start <= now.size and is_only_answer(now[start..], state, scanner, scan)
-
-  require is_accounted_for(scan, start, state, was, splices, rescans)
-  require every found in rescans { found.is_scan_of(was, splices, now, scanner) }
-  require depends_only_on_what_it_saw(scanner), stay_current(was, splices, now, scanner)
-
-  claim is_right
-
-  prove every next_edit in 0..=splices.size {
-    every index in 0..was.count() {
-      if is_old_token(scan, start, state, was, splices, index, next_edit) { is_right }
-    }
-  } by {
-    prove is_current_at(was, index, shift_of(splices, next_edit), now, scanner)
-  }
-
-  prove every found in rescans {
-    every index in 0..found.scans.size {
-      if is_new_token(scan, start, state, was, splices, found, index) { is_right }
-    }
-  } by {
-    prove found.is_scan_of(was, splices, now, scanner)
-    prove 0 <= start <= now.size and scans_as(now[start..], state, scanner, scan)
   }
 }
