@@ -135,4 +135,4 @@ Those are proved of every script of calls in which each answer chooses what come
 - test/large.stet checks that typing in a large text is far cheaper than scanning it, at one caret or three, and that 100,000 edits in one call take under 20 full scans, which leaves room for a busy machine. Other tests cover the failures' messages and the demos.
 
 ## What's checked at run time
-Positions are checked for overflow and for being between characters, and the arguments of `slice` and `Change.apply` for being in range. Each of those panics if it fails.
+Positions are checked for overflow and for being between characters, and the arguments of `slice`, `Change.apply` and `Revision.apply` for being in range. Each of those panics if it fails.
