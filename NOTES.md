@@ -1,18 +1,20 @@
 # Notes
 
 ## Open questions about the spec
-- **Where does a rescan start, if a token before the last rescan's stop looked at the next edit?** It could be right at that stop, or at the earliest token from there on that looked at the edit. Taken as the second, since the tokens between didn't see the edit. Both give the same tokens and changes, and the second never scans more.
+- **May a rescan pass the boundary at an edit's end, if the edit changed whether a line starts there?** SPEC.md stops it there in an equal state, but also says that tokens match a full scan, and both can't hold if the old token there had asked. Taken as yes, in just that case (rule 6). Otherwise a heading would stay one after the line feed before it was deleted.
 
 ## Rules that must always hold
 1. After any edits, my tokens and their positions are those of a full scan, provided that my equal states scan alike.
 2. Applying the reported changes to my old tokens, one by one in order or all at once, gives the new ones.
 3. Either all of a call's edits are made, or it's refused and nothing changes. It's refused for an invalid edit, for two that overlap, or for a scanner that doesn't advance in the finished text, and for nothing else.
 4. My text is exactly what my edits made it, and every byte of it is in exactly one token.
-5. My scanner can't learn anything about the text, even where it ends, without that being recorded. It never sees a partly edited text.
-6. My scanner is rerun only from the earliest token that looked at an edit, but not before where the last rescan stopped, and only as far as the first old boundary beyond the edit that it reaches in an equal state. The boundary at an edit's end is beyond it. A rescan that reaches the following edit's start, even exactly, has to get beyond that one too.
+5. My scanner can't learn anything about the text, even where it ends or whether a line starts, without that being recorded. It never sees a partly edited text.
+6. My scanner is rerun only from the earliest token that looked at the next edit, among those from the last rescan's stop on, and only as far as the first old boundary beyond the edit that it reaches in an equal state. The boundary at an edit's end is beyond it, unless the old token there asked whether it started a line, before it had consumed anything, and the answer is now different. A rescan that reaches the following edit's start, even exactly, has to get beyond that one too.
 7. A token whose text was edited is reported, even if its value and position are the same.
 8. Passing the undo list straight back is never refused, and restores my text and tokens.
 9. The cost of a call, and of applying its changes at once, never multiplies the number of edits by the size of the text.
+10. My scanner is told that it's at the start of a line exactly at the start of the text and right after a line feed. That goes by all that it has consumed, even past a marked end. Asking consumes nothing, looks at nothing ahead, and takes no longer in a long line or token.
+11. If my scanner never asks that, where lines start makes no difference to its tokens, changes or rescans.
 
 ## Other rules
 - A state that holds a Map, a Set or a float is accepted, and making equal states scan alike is my job.
