@@ -9,7 +9,8 @@ const milestone_spacing = 16
 // It's unique because a scanner could otherwise read ahead through a copy, unrecorded. It doesn't
 // tell its place in the document or how much text is left, since distant edits change those.
 pub unique type Cursor {
-  text: Str,  // This runs from the token's start to the document's end.
+  text: Str,          // This runs from the token's start to the document's end.
+  starts_line: Bool,  // Whether a line starts where the token does.
   position: Size = 0,
   marked_end: Size? = none,
   looked: Size = 0,             // The end of the text counts as one more byte.
@@ -29,6 +30,7 @@ pub unique type Cursor {
     @text == old @text and @looked >= old @looked and @position >= old @position
   }
 
+  claim every method { @starts_line == old @starts_line }
   claim every method except [next, eat, eat_while] { @position == old @position }
   claim every method except [mark_end] { @marked_end == old @marked_end }
 
@@ -182,6 +184,16 @@ internal spec fn Cursor.progress(self) -> Progress {
   Progress { position: @position, marked_end: @marked_end, looked: @looked }
 }
 
+// Whether a position is the start of a whole text, or right after a line feed.
+internal spec fn is_line_start(text: [u8], position: Int) -> Bool {
+  position == 0 or (0 < position <= text.size and text[position - 1] == '\n')
+}
+
+// The same in the rest of a text, given whether that starts a line.
+internal spec fn is_line_start_in(rest: [u8], offset: Int, starts_line: Bool) -> Bool {
+  if offset == 0 { starts_line } else { is_line_start(rest, offset) }
+}
+
 // The character that starts at an offset. It's none inside a character, or outside the text.
 internal spec fn char_in(text: [u8], offset: Int) -> Char? {
   if 0 <= offset < text.size and utf8_whole(text, offset) {
@@ -251,13 +263,14 @@ internal data Scan<Token: Owned, State: Owned> {
 // Scans the token that `text` starts with. The size is 0 if the scanner didn't advance.
 internal fn scan_one<Token: Owned, State: Owned>(
   text: Str,
+  starts_line: Bool,
   state: State,
   scanner: Scanner<Token, State>,
 ) -> Scan<Token, State> {
   // A token lies within the text, and has looked at all of itself.
   claim result.size <= text.size and result.size <= result.looked <= text.size + 1
 
-  var cursor = Cursor { text }
+  var cursor = Cursor { text, starts_line }
   (token, next_state) = scanner(state, edit cursor)
   if cursor.text.size != text.size { panic("a scanner has no way to get another cursor") }
   Scan { token, next_state, size: cursor.marked_end else cursor.position, looked: cursor.looked }
@@ -266,13 +279,14 @@ internal fn scan_one<Token: Owned, State: Owned>(
 // Whether the scanner, started on this text in this state, does just what `scan` records.
 internal spec fn scans_as<Token: Owned, State: Owned>(
   text: [u8],
+  starts_line: Bool,
   state: State,
   scanner: Scanner<Token, State>,
   scan: Scan<Token, State>,
 ) -> Bool {
   is_utf8(text)
-    and scan_one(text, state, scanner) returns _
-    and identical(scan_one(text, state, scanner), scan)
+    and scan_one(text, starts_line, state, scanner) returns _
+    and identical(scan_one(text, starts_line, state, scanner), scan)
 }
 
 // Whether two texts agree as far as a scan looked. If it looked past the end of one, they're equal.
@@ -284,12 +298,14 @@ internal spec fn look_the_same(a: [u8], b: [u8], looked: Size) -> Bool {
 // as that scan looked.
 internal spec fn is_only_answer<Token: Owned, State: Owned>(
   text: [u8],
+  starts_line: Bool,
   state: State,
   scanner: Scanner<Token, State>,
   scan: Scan<Token, State>,
 ) -> Bool {
   every other: Text {
-    if look_the_same(other, text, scan.looked) and scan_one(other, state, scanner) returns again {
+    if look_the_same(other, text, scan.looked)
+        and scan_one(other, starts_line, state, scanner) returns again {
       identical(again, scan)
     }
   }
@@ -303,7 +319,11 @@ internal spec fn depends_only_on_what_it_saw<Token: Owned, State: Owned>(
   every state: State {
     every scan: Scan<Token, State> {
       every text: List<u8> {
-        if scans_as(text, state, scanner, scan) { is_only_answer(text, state, scanner, scan) }
+        every starts_line: Bool {
+          if scans_as(text, starts_line, state, scanner, scan) {
+            is_only_answer(text, starts_line, state, scanner, scan)
+          }
+        }
       }
     }
   }

@@ -30,7 +30,7 @@ fn make_reads(reads: [Read], edit cursor: Cursor) -> (Text, Int) {
 }
 
 fn scan_with(text: Str, reads: [Read]) -> Scan<Text, Int> {
-  scan_one(text, 0, (_, edit cursor) => make_reads(reads, edit cursor))
+  scan_one(text, true, 0, (_, edit cursor) => make_reads(reads, edit cursor))
 }
 
 // Returns the answers and the text consumed, the token's size, and how far it looked.
@@ -53,7 +53,7 @@ test "peeking counts characters, and consumes nothing" {
 test "far peeks are right as the cursor moves, and record just what they passed" (peeks: [u8]) {
   text = "aé🙂b".repeat(40)
   chars = text.char_list()
-  scan = scan_one(text, 0, (_, edit cursor) => {
+  scan = scan_one(text, true, 0, (_, edit cursor) => {
     var answers = List<Char?>()
     for index, ahead in peeks {
       answers.push(cursor.peek(ahead))

@@ -1,5 +1,7 @@
 // A text in a gap buffer, so that an edit only moves the bytes between it and the last one.
 
+import ./cursor { is_line_start }
+
 // The text is the bytes before the gap, followed by those after it. The buffer is a Text, so that
 // any part of it can be read as a Str without being checked. That's why the gap is kept blank,
 // since a leftover character could be cut in two.
@@ -43,6 +45,16 @@ internal fn GapText.is_boundary(self, position: Int) -> Bool {
 // In UTF-8, each byte of a character after its first is 10xxxxxx.
 internal spec fn is_between_characters(text: [u8], position: Int) -> Bool {
   position == text.size or (0 <= position < text.size and text[position] / 64 != 0b10)
+}
+
+// Returns whether this position is the start of the text, or right after a line feed.
+internal fn GapText.starts_line(self, position: Size) -> Bool {
+  require position <= @size()
+  claim result == is_line_start(@bytes(), position)
+
+  if position == 0 { return true }
+  skipped = if position <= @gap_start { 0 } else { @gap_end - @gap_start }
+  @buffer[position - 1 + skipped] == '\n'
 }
 
 // Returns a copy of the text from `start` up to `end`.

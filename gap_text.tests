@@ -40,6 +40,15 @@ test "boundaries are the same wherever the gap is" {
   }
 }
 
+test "line starts are the same wherever the gap is" {
+  var text = GapText.new("a\n")
+  text.replace(1, 1, "\n\né\r")
+  text.move_gap(each(0, 1, 2, 3, 5, 6, 7))
+  for position in 0..=text.size() {
+    expect text.starts_line(position) == (position is 0 | 2 | 3 | 7)
+  }
+}
+
 test "typing and deleting reuses the gap" {
   var text = GapText.new("abcd")
   for _ in 0..1000 {

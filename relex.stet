@@ -7,7 +7,8 @@ pub module
 part edits, rescan, describe, terms, edit_terms, rescan_terms, change_terms
 
 import ./cursor {
-  Scan, depends_only_on_what_it_saw, is_only_answer, look_the_same, scan_one, scans_as,
+  Scan, depends_only_on_what_it_saw, is_line_start, is_line_start_in, is_only_answer, look_the_same,
+  scan_one, scans_as,
 }
 import ./gap_text { GapText, is_between_characters }
 import ./token_list { TokenList, starts_rise, total_size }
@@ -161,27 +162,32 @@ pub fn Document.new(
   claim if succeeds { identical(result.initial_state(), old initial_state) }
 
   // It fails exactly when a plain scan stalls, and says where.
-  claim if succeeds { ending(text.bytes, initial_state, scanner) is :finishes }
-  claim if fails Stalled(stall) {
-    ending(text.bytes, initial_state, scanner) == :stalls(text.size - stall.position)
+  claim if succeeds {
+    ending(text.bytes, true, initial_state, scanner) is :finishes
   }
 
+  claim if fails Stalled(stall) {
+    ending(text.bytes, true, initial_state, scanner) == :stalls(text.size - stall.position)
+  }
+
+  content = GapText.new(text)
   var tokens = TokenList<Token, State>.new(initial_state), position = 0
   while position < text.size {
     invariant tokens.gap() == tokens.count() and position == tokens.text_size() <= text.size
 
     // The tokens so far are the start of a full scan.
     invariant every index in 0..tokens.count() { is_scanned(tokens, index, text.bytes, scanner) }
-    invariant ending(text.bytes, old initial_state, scanner)
-      == ending(text.bytes[position..], tokens.state_at(tokens.count()), scanner)
+    invariant ending(text.bytes, true, old initial_state, scanner)
+      == ending_at(text.bytes, position, tokens.state_at(tokens.count()), scanner)
 
-    scan = scan_one(text[position..], tokens.state(tokens.count()), scanner)
+    state = tokens.state(tokens.count())
+    scan = scan_one(text[position..], content.starts_line(position), state, scanner)
     if scan.size == 0 { fail Stalled { position } }
     position += scan.size
     tokens.push(scan)
   }
 
-  Document { content: GapText.new(text), tokens }
+  Document { content, tokens }
 }
 
 // Replaces the text from `start` up to `end`, brings the tokens up to date, and returns how they
@@ -206,7 +212,7 @@ pub fn Document.replace(
   // A valid edit is only refused if a plain scan from the first affected token stalls at that
   // place.
   claim if fails Stalled(stall) {
-    ending(edited[restart..], was.tokens.state_at(first), scanner)
+    ending_at(edited, restart, was.tokens.state_at(first), scanner)
       == :stalls(edited.size - stall.position)
   }
 
@@ -224,12 +230,12 @@ pub fn Document.replace(
 
   // The scanner is first run at the earliest token that looked at the edit, and after that only
   // where its last token ended.
-  claim before scan_one<Token, State>(text, state, _) {
+  claim before scan_one<Token, State>(text, _, state, _) {
     is_next_scan<Token, State>(text, state, edited[restart..], was.tokens.state_at(first))
   }
 
   // It's never run at an old boundary beyond the edit, in an equal state. So it stops at the first.
-  claim before scan_one<Token, State>(text, state, _) {
+  claim before scan_one<Token, State>(text, _, state, _) {
     every index in 0..=was.token_count() {
       if was.tokens.start_at(index) >= end and was.tokens.remaining_at(index) == text.size {
         was.tokens.state_at(index) != state
@@ -247,7 +253,8 @@ pub fn Document.replace(
   @content.move_gap(position)
   splices = [Splice { start, end, new_start: start, new_end: start + inserted.size }]
   rest = @content.after_gap()
-  found = rescan(@tokens, @tokens.gap(), splices, 0, rest, position, scanner) catch e {
+  starts_line = @content.starts_line(position)
+  found = rescan(@tokens, @tokens.gap(), splices, 0, rest, starts_line, position, scanner) catch e {
     @content.replace(start, start + inserted.size, deleted)
     fail e
   }
@@ -283,7 +290,7 @@ pub fn Document.replace_many(
   spec was = old self
   spec order = text_order(edits)
   spec edited = edited_text(was.bytes(), arranged(edits, order))
-  spec whole = ending(edited, was.initial_state(), scanner)
+  spec whole = ending(edited, true, was.initial_state(), scanner)
 
   claim identical(@initial_state(), was.initial_state())
   claim (fails InvalidEditAt) == not are_valid(was.bytes(), edits, edits.size)

@@ -24,7 +24,7 @@ fn rescan_all<Token: Owned + Copy, State: Owned + Copy + Equal>(
   scanner: Scanner<Token, State>,
 ) -> List<Rescan<Token, State>> fails Stalled {
   spec now = content.bytes()
-  spec whole = ending(now, tokens.state_at(0), scanner)
+  spec whole = ending(now, true, tokens.state_at(0), scanner)
   spec is_comparable = stay_current(tokens, splices, now, scanner) and whole is not :never_returns
 
   proved require splices.size > 0 and are_in_order(splices, tokens.text_size(), now.size)
@@ -67,7 +67,8 @@ fn rescan_all<Token: Owned + Copy, State: Owned + Copy + Equal>(
     restart = tokens.start(first) + (next.new_start - next.start)
     text = content.after_gap()[restart - base..]
     prove text.bytes == now[restart..]
-    found = rescan(tokens, first, splices, next_edit, text, restart, scanner)
+    starts_line = content.starts_line(restart)
+    found = rescan(tokens, first, splices, next_edit, text, starts_line, restart, scanner)
     prove found.is_scan_of(tokens, splices, now, scanner)
     prove found.follows(tokens, splices, kept, next_edit)
     proof one_more_follows(rescans, found, tokens, splices)
@@ -81,13 +82,14 @@ fn rescan_all<Token: Owned + Copy, State: Owned + Copy + Equal>(
 
 // Scans `text`, which is the finished text from the old token `first` on, until it rejoins the old
 // tokens beyond `first_edit`, and beyond any later edit that it reaches. `restart` is where `text`
-// starts in the finished text.
+// starts in the finished text, and `starts_line` is whether a line starts there.
 fn rescan<Token: Owned + Copy, State: Owned + Copy + Equal>(
   tokens: TokenList<Token, State>,
   first: Size,
   splices: [Splice],
   first_edit: Size,
   text: Str,
+  starts_line: Bool,
   restart: Size,
   scanner: Scanner<Token, State>,
 ) -> Rescan<Token, State> fails Stalled {
@@ -102,21 +104,24 @@ fn rescan<Token: Owned + Copy, State: Owned + Copy + Equal>(
     result.first == first and result.first_edit == first_edit and result.fits(tokens, splices)
   }
 
-  claim if succeeds { are_scanned(result.scans, first_state, text, scanner) }
+  claim if succeeds {
+    are_scanned(result.scans, first_state, text, starts_line, scanner)
+  }
+
   claim if succeeds and result.kept_from < tokens.count() {
     tokens.state_at(result.kept_from) == state_after(result.scans, result.scans.size, first_state)
   }
 
   claim if fails Stalled(stall) {
-    ending(text, first_state, scanner) == :stalls(new_size - stall.position)
+    ending(text, starts_line, first_state, scanner) == :stalls(new_size - stall.position)
   }
 
-  claim before scan_one<Token, State>(rest, state, _) {
+  claim before scan_one<Token, State>(rest, _, state, _) {
     is_next_scan<Token, State>(rest, state, text, first_state)
   }
 
   // It makes no scan from a place where it could have stopped.
-  claim before scan_one<Token, State>(rest, state, _) {
+  claim before scan_one<Token, State>(rest, _, state, _) {
     not could_rejoin(tokens, splices, first_edit, new_size - rest.size, state)
   }
 
@@ -136,9 +141,13 @@ fn rescan<Token: Owned + Copy, State: Owned + Copy + Equal>(
     invariant offset == total_size(scans, scans.size) <= text.size
 
     // The scans so far are the start of a plain scan from the restart.
-    invariant are_scanned(scans, first_state, text, scanner)
-    invariant ending(text, first_state, scanner)
-      == ending(text.bytes[offset..], state_after(scans, scans.size, first_state), scanner)
+    invariant are_scanned(scans, first_state, text, starts_line, scanner)
+    invariant ending(text, starts_line, first_state, scanner) == ending(
+      text.bytes[offset..],
+      is_line_start_in(text, offset, starts_line),
+      state_after(scans, scans.size, first_state),
+      scanner,
+    )
     invariant if offset < text.size {
       is_next_scan<Token, State>(
         text.bytes[offset..],
@@ -184,7 +193,8 @@ fn rescan<Token: Owned + Copy, State: Owned + Copy + Equal>(
     proof cannot_rejoin(
       tokens, splices, new_size, first_edit, next_edit, kept_from, position, state,
     )
-    scan = scan_one(text[offset..], state, scanner)
+    is_at_line_start = if offset == 0 { starts_line } else { text[offset - 1] == '\n' }
+    scan = scan_one(text[offset..], is_at_line_start, state, scanner)
     if scan.size == 0 { fail Stalled { position } }
     offset += scan.size
     scans.push(scan)
@@ -222,12 +232,14 @@ spec fn are_scanned<Token: Owned, State: Owned>(
   scans: [Scan<Token, State>],
   first_state: State,
   text: [u8],
+  starts_line: Bool,
   scanner: Scanner<Token, State>,
 ) -> Bool {
   every index, scan in scans {
     0 <= total_size(scans, index) <= text.size
       and scans_as(
         text[total_size(scans, index)..],
+        is_line_start_in(text, total_size(scans, index), starts_line),
         state_after(scans, index, first_state),
         scanner,
         scan,

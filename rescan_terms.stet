@@ -100,7 +100,14 @@ spec fn Rescan.is_scan_of(
 
   if @first > tokens.count() or @first_edit > splices.size { return false }
   restart = tokens.start_at(@first) + shift_of(splices, @first_edit)
-  0 <= restart <= now.size and are_scanned(@scans, tokens.state_at(@first), now[restart..], scanner)
+  0 <= restart <= now.size
+    and are_scanned(
+      @scans,
+      tokens.state_at(@first),
+      now[restart..],
+      is_line_start(now, restart),
+      scanner,
+    )
 }
 
 // Whether an old token, moved by `shift`, is the only one that the scanner could return there.
@@ -117,7 +124,13 @@ spec fn is_current_at<Token: Owned, State: Owned>(
   start = tokens.start_at(index) + shift
   0 <= start
     and start + tokens.scan_at(index).size <= now.size
-    and is_only_answer(now[start..], tokens.state_at(index), scanner, tokens.scan_at(index))
+    and is_only_answer(
+      now[start..],
+      is_line_start(now, start),
+      tokens.state_at(index),
+      scanner,
+      tokens.scan_at(index),
+    )
 }
 
 // Whether the old tokens that saw no edit are still right in the finished text.
@@ -148,7 +161,7 @@ spec fn ending_from<Token: Owned, State: Owned>(
 ) -> Ending {
   require 0 <= index <= tokens.count()
 
-  ending(part_of(now, tokens.start_at(index) + shift, now.size), tokens.state_at(index), scanner)
+  ending_at(now, tokens.start_at(index) + shift, tokens.state_at(index), scanner)
 }
 
 // Whether a scan, at this position and in this state, is a kept old token or comes from a rescan.
@@ -463,7 +476,15 @@ proof fn plain_scan_passes_rescan<Token: Owned, State: Owned + Equal>(
 
   restart = tokens.start_at(found.first) + shift_of(splices, found.first_edit)
   state = tokens.state_at(found.first)
-  plain_scan_passes_scans(found.scans, found.scans.size, state, now[restart..], scanner)
+  starts_line = is_line_start(now, restart)
+  plain_scan_passes_scans(
+    found.scans,
+    found.scans.size,
+    state,
+    now[restart..],
+    starts_line,
+    scanner,
+  )
 }
 
 proof fn plain_scan_passes_scans<Token: Owned, State: Owned>(
@@ -471,17 +492,22 @@ proof fn plain_scan_passes_scans<Token: Owned, State: Owned>(
   count: Int,
   state: State,
   text: [u8],
+  starts_line: Bool,
   scanner: Scanner<Token, State>,
 ) {
-  require 0 <= count <= scans.size, are_scanned(scans, state, text, scanner)
+  require 0 <= count <= scans.size, are_scanned(scans, state, text, starts_line, scanner)
   require every scan in scans { scan.size > 0 }
   decreases count
   claim 0 <= total_size(scans, count) <= text.size
-  claim ending(text, state, scanner)
-    == ending(text[total_size(scans, count)..], state_after(scans, count, state), scanner)
+  claim ending(text, starts_line, state, scanner) == ending(
+    text[total_size(scans, count)..],
+    is_line_start_in(text, total_size(scans, count), starts_line),
+    state_after(scans, count, state),
+    scanner,
+  )
 
   if count > 0 {
-    plain_scan_passes_scans(scans, count - 1, state, text, scanner)
+    plain_scan_passes_scans(scans, count - 1, state, text, starts_line, scanner)
   }
 }
 

@@ -49,7 +49,12 @@ internal fn Script.scan(self, state: Int, edit cursor: Cursor) -> (Int, Int) {
 // A token and the next state are what the scanner returned. The token ends at the last mark, or
 // else after all that was consumed. It keeps just the lookahead that its cursor recorded, since any
 // more would have it rescanned for nothing.
-pub fn token_is_as_recorded(script: Script, state: Int, text: Str) -> Scan<Int, Int> {
+pub fn token_is_as_recorded(
+  script: Script,
+  state: Int,
+  text: Str,
+  starts_line: Bool,
+) -> Scan<Int, Int> {
   spec end = run(script, state, text.bytes, no_progress(), script.steps.size)
 
   claim (result.token, result.next_state) == script.outcome(end.label)
@@ -57,7 +62,7 @@ pub fn token_is_as_recorded(script: Script, state: Int, text: Str) -> Scan<Int, 
   claim result.looked == end.progress.looked
   claim text.is_boundary(result.size)
 
-  scan_one(text, state, (from, edit cursor) => script.scan(from, edit cursor))
+  scan_one(text, starts_line, state, (from, edit cursor) => script.scan(from, edit cursor))
 }
 
 fn Script.outcome(self, label: Label?) -> (Int, Int) {
