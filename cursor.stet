@@ -14,12 +14,14 @@ pub unique type Cursor {
   position: Size = 0,
   marked_end: Size? = none,
   looked: Size = 0,             // The end of the text counts as one more byte.
+  line_answer: Bool? = none,    // This is `starts_line`, once the scanner has been told it.
   milestones: List<Size> = [],  // The offsets of evenly spaced characters that peeks have passed.
   milestones_from: Size = 0,    // The position that those are counted from.
 }
   claim (@marked_end else 0) <= @position <= @text.size
   claim @position <= @looked <= @text.size + 1
   claim @text.is_boundary(@position) and @text.is_boundary(@marked_end else 0)
+  claim (@line_answer else @starts_line) == @starts_line
   claim every index, offset in @milestones {
     @text.is_boundary(offset)
       and offset == skip_chars(@text, @milestones_from, (index + 1) * milestone_spacing)
@@ -33,6 +35,7 @@ pub unique type Cursor {
   claim every method { @starts_line == old @starts_line }
   claim every method except [next, eat, eat_while] { @position == old @position }
   claim every method except [mark_end] { @marked_end == old @marked_end }
+  claim every method except [is_at_line_start] { @line_answer == old @line_answer }
 
 // Returns whether the text has ended. A scanner is never called at the end, so this starts false.
 pub fn Cursor.is_at_end(edit self) -> Bool {
@@ -40,6 +43,19 @@ pub fn Cursor.is_at_end(edit self) -> Bool {
   claim @looked == max(old @looked, @position + 1)
 
   @byte_at(@position) is none
+}
+
+// Returns whether the cursor is at the start of the whole text, or right after a line feed. That
+// goes by all that has been consumed, even past a marked end.
+pub fn Cursor.is_at_line_start(edit self) -> Bool {
+  claim result == is_line_start_in(@text, @position, @starts_line)
+  claim @looked == old @looked
+  claim @line_answer == if @position == 0 { some(result) } else { old @line_answer }
+
+  // A byte that was consumed is recorded already.
+  if @position > 0 { return @text[@position - 1] == '\n' }
+  @line_answer = @starts_line
+  @starts_line
 }
 
 // Returns the next character without consuming it, or none at the end of the text. `peek(1)` is the
@@ -258,6 +274,12 @@ internal data Scan<Token: Owned, State: Owned> {
   next_state: State,
   size: Size,
   looked: Size,
+  line_answer: Bool?,  // Whether the token starts a line, if it asked before it consumed anything.
+}
+
+// Whether a scan was told nothing different about the start of a line.
+internal spec fn Scan.agrees_with(self, starts_line: Bool) -> Bool {
+  @line_answer is none or @line_answer == starts_line
 }
 
 // Scans the token that `text` starts with. The size is 0 if the scanner didn't advance.
@@ -273,7 +295,8 @@ internal fn scan_one<Token: Owned, State: Owned>(
   var cursor = Cursor { text, starts_line }
   (token, next_state) = scanner(state, edit cursor)
   if cursor.text.size != text.size { panic("a scanner has no way to get another cursor") }
-  Scan { token, next_state, size: cursor.marked_end else cursor.position, looked: cursor.looked }
+  size = cursor.marked_end else cursor.position
+  Scan { token, next_state, size, looked: cursor.looked, line_answer: cursor.line_answer }
 }
 
 // Whether the scanner, started on this text in this state, does just what `scan` records.

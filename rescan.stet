@@ -178,6 +178,7 @@ fn rescan<Token: Owned + Copy, State: Owned + Copy + Equal>(
     }
 
     position = restart + offset
+    is_at_line_start = if offset == 0 { starts_line } else { text[offset - 1] == '\n' }
     next_edit = count_reached(splices, next_edit, position)
     proof splice_is_in_order(splices, tokens.text_size(), new_size, next_edit - 1)
     reached = splices[next_edit - 1]
@@ -185,7 +186,10 @@ fn rescan<Token: Owned + Copy, State: Owned + Copy + Equal>(
       remaining = old_size - reached.end - (position - reached.new_end)
       while tokens.remaining(kept_from) > remaining { kept_from += 1 }
 
-      if tokens.remaining(kept_from) == remaining and tokens.state(kept_from) == state {
+      // The token at an edit's end may have been told something that the edit made untrue.
+      if tokens.remaining(kept_from) == remaining
+          and tokens.state(kept_from) == state
+          and tokens.scan(kept_from).line_answer != some(not is_at_line_start) {
         return Rescan { first, kept_from, first_edit, next_edit, scans }
       }
     }
@@ -193,7 +197,6 @@ fn rescan<Token: Owned + Copy, State: Owned + Copy + Equal>(
     proof cannot_rejoin(
       tokens, splices, new_size, first_edit, next_edit, kept_from, position, state,
     )
-    is_at_line_start = if offset == 0 { starts_line } else { text[offset - 1] == '\n' }
     scan = scan_one(text[offset..], is_at_line_start, state, scanner)
     if scan.size == 0 { fail Stalled { position } }
     offset += scan.size

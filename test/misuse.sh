@@ -74,7 +74,7 @@ refused "reads ahead through a copy" 'var other = copy cursor; _ = other.peek(1)
 refused "swaps in a cursor of its own" 'cursor = Cursor { text: "a".bytes }' private-field
 refused "prints the cursor" '_ = "{cursor}"' not-printable
 refused "compares cursors" '_ = cursor == cursor' not-comparable
-for field in text position marked_end looked milestones milestones_from; do
+for field in text starts_line position marked_end looked line_answer milestones milestones_from; do
   refused "reads the cursor's $field" "_ = cursor.$field" private-field
 done
 
@@ -85,7 +85,7 @@ refused "asks a pure port" '_ = Oracle.ask()' effect-not-allowed
 
 # A new call could give the text away too, as `bytes_left` would, and break nothing that's above.
 # So these have to be the only calls, since they're the ones that scripted.stet proves harmless.
-expected='consumed eat eat_while is_at is_at_end mark_end next peek'
+expected='consumed eat eat_while is_at is_at_end is_at_line_start mark_end next peek'
 stet doc cursor.stet --quiet > "$folder/report"
 found=$(sed -En '/^pub .*fn /{/Cursor/s/^[^(<]*[. ]([a-z_0-9]+)[(<].*/\1/p}' "$folder/report" \
   | LC_ALL=C sort | paste -sd ' ' -)
