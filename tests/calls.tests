@@ -3,6 +3,7 @@ import relex { Cursor }
 
 pub type Call =
   | is_at_end
+  | is_at_line_start
   | peek(Size)
   | next
   | is_at(Text)
@@ -16,6 +17,8 @@ pub type Call =
 pub const sample_calls: List<Call> = [
   :is_at_end,
   :is_at_end,
+  :is_at_line_start,
+  :is_at_line_start,
   :peek(0),
   :peek(1),
   :peek(3),
@@ -47,6 +50,7 @@ pub const sample_calls: List<Call> = [
 pub fn make_call(edit cursor: Cursor, call: Call) -> Text {
   match call {
     :is_at_end => "{cursor.is_at_end()}"
+    :is_at_line_start => "{cursor.is_at_line_start()}"
     :peek(ahead) => "{cursor.peek(ahead) else '$'}"
     :next => "{cursor.next() else '$'}"
     :is_at(expected) => "{cursor.is_at(expected)}"
@@ -73,13 +77,19 @@ pub fn make_call(edit cursor: Cursor, call: Call) -> Text {
 
 // `unread` ends with a $, which stands for the end of the text. It's seen, and never consumed.
 pub type PlainCursor {
+  before: Text,
   unread: Text,
   consumed: Text = "",
   marked: Size? = none,
   pub readonly looked: Size = 0,
+  pub readonly has_looked_back: Bool = false,
 }
 
-pub fn PlainCursor.new(text: Str) -> PlainCursor { PlainCursor { unread: text + "$" } }
+pub fn PlainCursor.new(before: Str, text: Str) -> PlainCursor {
+  PlainCursor { before, unread: text + "$" }
+}
+
+pub fn starts_line_after(text: Str) -> Bool { text.is_empty() or text.ends_with("\n") }
 
 pub fn PlainCursor.token_size(self) -> Size { @marked else @consumed.size }
 
@@ -88,6 +98,10 @@ pub fn PlainCursor.make_call(edit self, call: Call) -> Text {
     :is_at_end => {
       @look(1)
       "{@unread == "$"}"
+    }
+    :is_at_line_start => {
+      if @consumed.is_empty() { @has_looked_back = true }
+      "{starts_line_after(@before + @consumed)}"
     }
     :peek(ahead) => "{@peek(ahead)}"
     :next => {

@@ -118,13 +118,15 @@ test "each of several edits gets the answer for its own place" {
 test "asking looks at nothing ahead" {
   var document = open("a\nb", :asks_afterwards)
   expect document.spans() == [span(:no, 0, 1), span(:yes, 1, 2), span(:no, 2, 3)]
-  document.replace(2, 3, "c", (x, y) => Language.scan(:asks_afterwards, true, x, edit y))
+  scanner = Language.scan(:asks_afterwards, true, _, _)
+  document.replace(2, 3, "c", scanner)
   expect rescanned(document) == [span(:no, 2, 3)]
 }
 
 test "a token that only asks after consuming doesn't depend on what's before it" {
   var document = open("a\nb", :asks_afterwards)
-  document.replace(1, 2, "c", (x, y) => Language.scan(:asks_afterwards, true, x, edit y))
+  scanner = Language.scan(:asks_afterwards, true, _, _)
+  document.replace(1, 2, "c", scanner)
   expect rescanned(document) == [span(:no, 1, 2)]
 }
 

@@ -3,7 +3,7 @@
 import random
 import relex { Change, Cursor, Document, Edit, InvalidEdit, InvalidEditAt, Overlap, Span, Stalled }
 import splitmix
-import ./calls { Call, PlainCursor, make_call, sample_calls }
+import ./calls { Call, PlainCursor, make_call, sample_calls, starts_line_after }
 
 // `edit_number` says when a token was scanned. `==` ignores it, so the package can't see it.
 type Token { kind: Int, edit_number: Int }
@@ -15,8 +15,9 @@ Token is Equal {
 // A token is up to `size` characters, and is decided by reading up to `window` of them.
 type Rule { size: Int, window: Int }
 
-// A scanner either peeks at a window of characters, or makes any of the cursor's calls.
-type Style = window | any_calls
+// A scanner either peeks at a window of characters, or makes any of the cursor's calls. The last
+// style does too, but in state 0 it begins by asking whether it's at the start of a line.
+type Style = window | any_calls | asks_first
 
 // Few kinds and states make it likely that old and new tokens agree by chance.
 type Language { seed: u64, style: Style, state_count: Int, can_stall: Bool }
@@ -42,6 +43,7 @@ fn Language.decide(self, state: Int, seen: Str) -> (Int, Int)? {
 // Makes a few calls, each chosen by the answers so far, and returns a kind and the next state.
 fn Language.make_calls(self, state: Int, ask: fn(Call) -> Text) -> (Int, Int) {
   var heard = "", marked: Text? = none
+  if @style is :asks_first and state == 0 { heard.add(ask(:is_at_line_start)) }
   for _ in 0..1 + @choose(5, "calls {state}") {
     call = sample_calls[@choose(sample_calls.size, "call {state} {heard}")]
     heard.add("{ask(call)},")
@@ -59,7 +61,7 @@ fn Language.make_calls(self, state: Int, ask: fn(Call) -> Text) -> (Int, Int) {
 }
 
 fn Language.scan(self, edit_number: Int, state: Int, edit cursor: Cursor) -> (Token, Int) {
-  if @style is :any_calls {
+  if @style is not :window {
     (kind, next_state) = @make_calls(state, call => make_call(edit cursor, call))
     return (Token { kind, edit_number }, next_state)
   }
@@ -77,18 +79,24 @@ fn Language.scan(self, edit_number: Int, state: Int, edit cursor: Cursor) -> (To
   (Token { kind, edit_number }, next_state)
 }
 
-type ModelToken { span: Span<Token>, state: Int, looked_to: Int }
+type ModelToken { span: Span<Token>, state: Int, looked_to: Int, has_looked_back: Bool }
 type Model { text: Text, tokens: List<ModelToken>, final_state: Int }
 
-type ModelScan { kind: Int, next_state: Int, size: Int, looked: Int }
+type ModelScan { kind: Int, next_state: Int, size: Int, looked: Int, has_looked_back: Bool = false }
 
 // Works out the token that `text` starts with, without a real cursor. It's none for a stall.
-fn Language.model_scan(self, state: Int, text: Str) -> ModelScan? {
-  if @style is :any_calls {
-    var cursor = PlainCursor.new(text)
+fn Language.model_scan(self, state: Int, before: Str, text: Str) -> ModelScan? {
+  if @style is not :window {
+    var cursor = PlainCursor.new(before, text)
     (kind, next_state) = @make_calls(state, call => cursor.make_call(call))
     if cursor.token_size() == 0 { return none }
-    return ModelScan { kind, next_state, size: cursor.token_size(), looked: cursor.looked }
+    return ModelScan {
+      kind,
+      next_state,
+      size: cursor.token_size(),
+      looked: cursor.looked,
+      has_looked_back: cursor.has_looked_back,
+    }
   }
 
   rule = @rule(state, text.first_chars(1).char_list()[0])
@@ -101,9 +109,11 @@ fn Language.model_scan(self, state: Int, text: Str) -> ModelScan? {
 fn full_scan(language: Language, text: Str) -> Model {
   var tokens = List<ModelToken>(), state = 0, start = 0
   while start < text.size {
-    scan = language.model_scan(state, text[start..]) else fail Stalled { position: start }
+    scan = language.model_scan(state, text[..start], text[start..])
+      else fail Stalled { position: start }
     span = Span { token: Token { kind: scan.kind, edit_number: 0 }, start, end: start + scan.size }
-    tokens.push(ModelToken { span, state, looked_to: start + scan.looked })
+    looked_to = start + scan.looked
+    tokens.push(ModelToken { span, state, looked_to, has_looked_back: scan.has_looked_back })
     (state, start) = (scan.next_state, span.end)
   }
 
@@ -111,6 +121,12 @@ fn full_scan(language: Language, text: Str) -> Model {
 }
 
 fn Model.spans(self) -> List<Span<Token>> { @tokens.map(token => token.span) }
+
+// Whether an old token asked about its own start, and would get another answer at its new one.
+fn Model.has_stale_answer(self, token: ModelToken, after: Model, new_start: Int) -> Bool {
+  token.has_looked_back
+    and starts_line_after(@text[..token.span.start]) != starts_line_after(after.text[..new_start])
+}
 
 fn shift_of(step: Edit) -> Int { step.text.size - (step.end - step.start) }
 
@@ -144,6 +160,7 @@ fn must_scan(before: Model, after: Model, step: Edit) -> List<Int> {
       was => was.span.start >= step.end
         and was.span.start + shift_of(step) == token.span.start
         and was.state == token.state
+        and not before.has_stale_answer(was, after, token.span.start)
     )
   )
   List.filled_by((rejoined else after.tokens.size) - first, offset => first + offset)
@@ -206,7 +223,7 @@ fn check_contents(document: Document<Token, Int>, model: Model) {
 fn random_text(edit rng: random.Rng, max_chars: Int) -> Text {
   var text = ""
   for _ in 0..rng.below(max_chars + 1) {
-    text.add(["a", "a", "b", "b", "é", "è", "🙂"][rng.below(7)])
+    text.add(["a", "a", "b", "b", "é", "è", "🙂", "\n", "\n", "\r"][rng.below(10)])
   }
 
   text
@@ -282,7 +299,8 @@ fn find_stop(before: Model, after: Model, edits: [Edit], from: Int, first_edit: 
     old_position = position - moved(0, edits[..edit_count])
     if old_position >= edits[edit_count - 1].end
         and before.index_of(old_position) is some(old_index)
-        and before.state(old_index) == after.state(new_index) {
+        and before.state(old_index) == after.state(new_index)
+        and not before.has_stale_answer(before.tokens[old_index], after, position) {
       return Stop { old_index, new_index, edit_count }
     }
   }
