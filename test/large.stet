@@ -96,6 +96,49 @@ fn check_carets(text: Str, full_scan: Duration) -> Bool {
   typing <= full_scan
 }
 
+// Asks at every token. A # that starts a line makes the line a comment.
+fn scan_by_line(is_in_comment: Bool, edit cursor: Cursor) -> (Kind, Bool) {
+  if cursor.is_at_line_start() and cursor.eat("#") {
+    cursor.eat_while(char => char != '\n')
+    return (:comment, is_in_comment)
+  }
+
+  scan(is_in_comment, edit cursor)
+}
+
+fn open_by_line(text: Str) -> Code {
+  Document.new(text, false, scan_by_line) catch e { panic("{e}") }
+}
+
+// Returns whether typing is right, and far cheaper than a scan, for a scanner that asks. `ending`
+// stands in for each line feed.
+fn check_line_starts(job: Str, ending: Str) -> Bool {
+  row = line.replace("\n", ending)
+  text = row.repeat(line_count)
+  var document = open_by_line("")
+  full_scan = timed("{job}, a full scan", 1, _ => document = open_by_line(text))
+  middle = line_count / 2 * line.size
+  document.replace(middle, middle, "", scan_by_line) catch e { panic("{e}") }
+  typed = "# note{ending}{row}"
+  typing = timed("{job}, 1,000 keystrokes", 100, round => {
+    for key in round * 1000..(round + 1) * 1000 {
+      (caret, char) = (middle + key, typed[key % typed.size..][..1])
+      document.replace(caret, caret, char, scan_by_line) catch e { panic("{e}") }
+    }
+  })
+
+  if document.spans() != open_by_line(document.text()).spans() {
+    Log.line("{job}: the tokens differ from a full scan's")
+    return false
+  }
+
+  if typing > full_scan {
+    Log.line("{job}: 1,000 keystrokes took longer than one full scan")
+  }
+
+  typing <= full_scan
+}
+
 fn main() -> u8 {
   text = line.repeat(line_count)
   var document = open("")
@@ -135,5 +178,7 @@ fn main() -> u8 {
   if not check_many_edits("renaming 100,000 places", text, "grand_total", full_scan) { return 1 }
   if not check_many_edits("opening 100,000 comments", text, "/* total", full_scan) { return 1 }
   if not check_carets(text, full_scan) { return 1 }
+  if not check_line_starts("asking in short lines", "\n") { return 1 }
+  if not check_line_starts("asking in one long line", " ") { return 1 }
   0
 }
