@@ -192,12 +192,19 @@ inline fn Cursor.char_at(edit self, offset: Size) -> (Char, Size)? {
 }
 
 // What a cursor holds, for the claims of other modules.
-internal spec data Progress { position: Int, marked_end: Int?, looked: Int }
+internal spec data Progress { position: Int, marked_end: Int?, looked: Int, line_answer: Bool? }
 
 internal spec fn Cursor.bytes(self) -> [u8] { @text }
 
+internal spec fn Cursor.token_starts_line(self) -> Bool { @starts_line }
+
 internal spec fn Cursor.progress(self) -> Progress {
-  Progress { position: @position, marked_end: @marked_end, looked: @looked }
+  Progress {
+    position: @position,
+    marked_end: @marked_end,
+    looked: @looked,
+    line_answer: @line_answer,
+  }
 }
 
 // Whether a position is the start of a whole text, or right after a line feed.
@@ -318,7 +325,7 @@ internal spec fn look_the_same(a: [u8], b: [u8], looked: Size) -> Bool {
 }
 
 // Whether the scanner can give no answer but `scan`, on any text that agrees with this one as far
-// as that scan looked.
+// as that scan looked, and in what it was told about the start of a line.
 internal spec fn is_only_answer<Token: Owned, State: Owned>(
   text: [u8],
   starts_line: Bool,
@@ -326,10 +333,13 @@ internal spec fn is_only_answer<Token: Owned, State: Owned>(
   scanner: Scanner<Token, State>,
   scan: Scan<Token, State>,
 ) -> Bool {
-  every other: Text {
-    if look_the_same(other, text, scan.looked)
-        and scan_one(other, starts_line, state, scanner) returns again {
-      identical(again, scan)
+  scan.agrees_with(starts_line) and every other: Text {
+    every other_starts_line: Bool {
+      if look_the_same(other, text, scan.looked)
+          and scan.agrees_with(other_starts_line)
+          and scan_one(other, other_starts_line, state, scanner) returns again {
+        identical(again, scan)
+      }
     }
   }
 }

@@ -20,7 +20,8 @@ fn sample_script() -> Script {
     :is_at_end(branches(last, other)),
     :next(Map.of_pairs([('.', 6)])),
     :mark_end(7),
-    :peek(1, Map.of_pairs([('b', word)])),
+    :peek(1, Map.of_pairs([('b', 8)])),
+    :is_at_line_start(branches(other, word)),
   ]
   Script {
     starts: Map.of_pairs([(0, 0)]),

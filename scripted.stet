@@ -4,7 +4,8 @@
 // script of cursor calls, in which each answer chooses what comes next. Those calls are all that a
 // real scanner can do (test/misuse.sh), so whatever it does on some texts, a script can do too.
 import ./cursor {
-  Cursor, Progress, Scan, char_end, char_in, compared_to, look_the_same, scan_one, skip_chars,
+  Cursor, Progress, Scan, char_end, char_in, compared_to, is_line_start_in, look_the_same, scan_one,
+  skip_chars,
 }
 
 // The index of a later step, or else a key of the script's `outcomes`.
@@ -13,6 +14,7 @@ internal type Label = Int
 // A call of the cursor, and where each of its answers leads.
 internal type Step =
   | is_at_end(Map<Bool, Label>)
+  | is_at_line_start(Map<Bool, Label>)
   | peek(Size, Map<Char?, Label>)
   | next(Map<Char?, Label>)
   | is_at(Text, Map<Bool, Label>)
@@ -30,15 +32,18 @@ internal data Script {
 
 internal fn Script.scan(self, state: Int, edit cursor: Cursor) -> (Int, Int) {
   spec text = (old cursor).bytes()
+  spec starts_line = (old cursor).token_starts_line()
   spec from = (old cursor).progress()
-  spec end = run(self, state, text, from, @steps.size)
+  spec end = run(self, state, text, starts_line, from, @steps.size)
 
   claim cursor.bytes() == text and cursor.progress() == end.progress
+  claim cursor.token_starts_line() == starts_line
   claim result == @outcome(end.label)
 
   var label = @starts.get(state)
   for index, step in @steps {
-    invariant run(self, state, text, from, index) == Run { label, progress: cursor.progress() }
+    invariant run(self, state, text, starts_line, from, index)
+      == Run { label, progress: cursor.progress() }
 
     if label == index { label = take_step(step, edit cursor) }
   }
@@ -55,11 +60,12 @@ pub fn token_is_as_recorded(
   text: Str,
   starts_line: Bool,
 ) -> Scan<Int, Int> {
-  spec end = run(script, state, text.bytes, no_progress(), script.steps.size)
+  spec end = run(script, state, text.bytes, starts_line, no_progress(), script.steps.size)
 
   claim (result.token, result.next_state) == script.outcome(end.label)
   claim result.size == (end.progress.marked_end else end.progress.position)
   claim result.looked == end.progress.looked
+  claim result.line_answer == end.progress.line_answer
   claim text.is_boundary(result.size)
 
   scan_one(text, starts_line, state, (from, edit cursor) => script.scan(from, edit cursor))
@@ -71,9 +77,10 @@ fn Script.outcome(self, label: Label?) -> (Int, Int) {
 }
 
 fn take_step(step: Step, edit cursor: Cursor) -> Label? {
-  spec expected = after_step(step, (old cursor).bytes(), (old cursor).progress())
+  spec starts_line = (old cursor).token_starts_line()
+  spec expected = after_step(step, (old cursor).bytes(), starts_line, (old cursor).progress())
 
-  claim cursor.bytes() == (old cursor).bytes()
+  claim cursor.bytes() == (old cursor).bytes() and cursor.token_starts_line() == starts_line
   claim result == expected.label and cursor.progress() == expected.progress
 
   // No call of the cursor panics, whatever came before it.
@@ -81,6 +88,7 @@ fn take_step(step: Step, edit cursor: Cursor) -> Label? {
 
   match step {
     :is_at_end(labels) => labels.get(cursor.is_at_end())
+    :is_at_line_start(labels) => labels.get(cursor.is_at_line_start())
     :peek(ahead, labels) => labels.get(cursor.peek(ahead))
     :next(labels) => labels.get(cursor.next())
     :is_at(text, labels) => labels.get(cursor.is_at(text))
@@ -97,13 +105,20 @@ fn take_step(step: Step, edit cursor: Cursor) -> Label? {
 // How far a script has got. It has no label once it meets an answer that leads nowhere.
 spec data Run { label: Int?, progress: Progress }
 
-spec fn no_progress() -> Progress { Progress { position: 0, marked_end: none, looked: 0 } }
+spec fn no_progress() -> Progress {
+  Progress { position: 0, marked_end: none, looked: 0, line_answer: none }
+}
 
 // What the cursor's claims say of one step.
-spec fn after_step(step: Step, text: [u8], from: Progress) -> Run {
+spec fn after_step(step: Step, text: [u8], starts_line: Bool, from: Progress) -> Run {
   at = from.position
   match step {
     :is_at_end(labels) => moved(from, labels.get(at == text.size), at, at + 1)
+    :is_at_line_start(labels) => {
+      answer = is_line_start_in(text, at, starts_line)
+      line_answer = if at == 0 { some(answer) } else { from.line_answer }
+      moved(Progress { ..from, line_answer }, labels.get(answer), at, at)
+    }
     :peek(ahead, labels) => {
       target = skip_chars(text, at, ahead)
       moved(from, labels.get(char_in(text, target)), at, char_end(text, target))
@@ -151,7 +166,14 @@ spec fn is_rejected(text: [u8], offset: Int, accepted: Set<Char>) -> Bool {
 }
 
 // Where a script is after its first `count` steps.
-spec fn run(script: Script, state: Int, text: [u8], from: Progress, count: Int) -> Run {
+spec fn run(
+  script: Script,
+  state: Int,
+  text: [u8],
+  starts_line: Bool,
+  from: Progress,
+  count: Int,
+) -> Run {
   require 0 <= count <= script.steps.size
   decreases count
 
@@ -159,9 +181,9 @@ spec fn run(script: Script, state: Int, text: [u8], from: Progress, count: Int) 
     return Run { label: script.starts.get(state), progress: from }
   }
 
-  before = run(script, state, text, from, count - 1)
+  before = run(script, state, text, starts_line, from, count - 1)
   if before.label != count - 1 { return before }
-  after_step(script.steps[count - 1], text, before.progress)
+  after_step(script.steps[count - 1], text, starts_line, before.progress)
 }
 
 proof fn skips_alike(text: [u8], other: [u8], offset: Int, count: Int, looked: Size) {
@@ -177,13 +199,31 @@ proof fn skips_alike(text: [u8], other: [u8], offset: Int, count: Int, looked: S
   }
 }
 
+// Whether a cursor has looked no further than `looked`, and has only told whether its token starts
+// a line if it may.
+spec fn saw_only(progress: Progress, looked: Size, may_tell: Bool) -> Bool {
+  progress.looked <= looked and (may_tell or progress.line_answer is none)
+}
+
 // A call does the same on any text that agrees with this one as far as the cursor has then looked.
-proof fn steps_alike(step: Step, text: [u8], other: [u8], from: Progress, looked: Size) {
+// Whether a line starts there only matters once the cursor has recorded that too.
+proof fn steps_alike(
+  step: Step,
+  text: [u8],
+  other: [u8],
+  starts_line: Bool,
+  other_starts_line: Bool,
+  from: Progress,
+  looked: Size,
+) {
+  spec end = after_step(step, text, starts_line, from)
+
   require look_the_same(other, text, looked), from.position >= 0
-  claim after_step(step, text, from).progress.position >= 0
-  claim after_step(step, text, from).progress.looked >= from.looked
-  claim if after_step(step, text, from).progress.looked <= looked {
-    after_step(step, other, from) == after_step(step, text, from)
+
+  claim end.progress.position >= 0 and end.progress.looked >= from.looked
+  claim if end.progress.line_answer is none { from.line_answer is none }
+  claim if saw_only(end.progress, looked, starts_line == other_starts_line) {
+    after_step(step, other, other_starts_line, from) == end
   }
 
   if step is :peek(ahead, _) { skips_alike(text, other, from.position, ahead, looked) }
@@ -194,30 +234,37 @@ proof fn runs_alike(
   state: Int,
   text: [u8],
   other: [u8],
+  starts_line: Bool,
+  other_starts_line: Bool,
   from: Progress,
   count: Int,
   looked: Size,
 ) {
+  spec end = run(script, state, text, starts_line, from, count)
+
   require look_the_same(other, text, looked), from.position >= 0, 0 <= count <= script.steps.size
   decreases count
-  claim run(script, state, text, from, count).progress.position >= 0
-  claim if run(script, state, text, from, count).progress.looked <= looked {
-    run(script, state, other, from, count) == run(script, state, text, from, count)
+
+  claim end.progress.position >= 0
+  claim if saw_only(end.progress, looked, starts_line == other_starts_line) {
+    run(script, state, other, other_starts_line, from, count) == end
   }
 
   if count > 0 {
-    runs_alike(script, state, text, other, from, count - 1, looked)
+    runs_alike(script, state, text, other, starts_line, other_starts_line, from, count - 1, looked)
     steps_alike(
       script.steps[count - 1],
       text,
       other,
-      run(script, state, text, from, count - 1).progress,
+      starts_line,
+      other_starts_line,
+      run(script, state, text, starts_line, from, count - 1).progress,
       looked,
     )
   }
 }
 
-// On any text that agrees with another as far as a script looked there, the script ends up alike.
+// On any text that agrees with another in all that a script saw there, the script ends up alike.
 internal proof fn scans_alike(script: Script) {
   spec count = script.steps.size
   spec from = no_progress()
@@ -226,14 +273,19 @@ internal proof fn scans_alike(script: Script) {
     every text: List<u8> {
       every other: List<u8> {
         every looked: Size {
-          end = run(script, state, text, from, count)
-          if look_the_same(other, text, looked) and end.progress.looked <= looked {
-            run(script, state, other, from, count) == end
+          every starts_line: Bool {
+            every other_starts_line: Bool {
+              end = run(script, state, text, starts_line, from, count)
+              if look_the_same(other, text, looked)
+                  and saw_only(end.progress, looked, starts_line == other_starts_line) {
+                run(script, state, other, other_starts_line, from, count) == end
+              }
+            }
           }
         }
       }
     }
   } by {
-    runs_alike(script, state, text, other, from, count, looked)
+    runs_alike(script, state, text, other, starts_line, other_starts_line, from, count, looked)
   }
 }
