@@ -6,8 +6,8 @@ import ./cursor { depends_only_on_what_it_saw }
 import ./relex {
   Document, Edit, InvalidEdit, InvalidEditAt, Overlap, Scanner, Stalled, after_changes,
   agrees_with_full_scan, are_apart, are_valid, arranged, edited_text, edited_up_to, end_of_edits,
-  placed, placed_alike, plain_scan_finishes, plain_scan_reaches_restart, rescan_is_up_to_date,
-  text_order, undo_is_acceptable,
+  full_scan_is_up_to_date, placed, placed_alike, plain_scan_finishes, plain_scan_reaches_restart,
+  rescan_is_up_to_date, text_order, undo_is_acceptable,
 }
 import ./scripted { Script, scans_alike }
 
@@ -131,6 +131,7 @@ fn edit_and_undo(
   claim if succeeds and depends_only_on_what_it_saw(scanner) { result }
 
   var document = Document<Int, Int>.new(text, initial_state, scanner)
+  proof full_scan_is_up_to_date(document, scanner)
   if not make_calls(edit document, initial_state, calls, scanner) { return false }
 
   // The tokens before and after are the same because both are those of this scan.
@@ -157,6 +158,7 @@ fn compare_with_full_scan(
   claim if succeeds and depends_only_on_what_it_saw(scanner) { result }
 
   var document = Document<Int, Int>.new(text, initial_state, scanner)
+  proof full_scan_is_up_to_date(document, scanner)
   if not make_calls(edit document, initial_state, calls, scanner) { return false }
   fresh = Document<Int, Int>.new(document.text(), initial_state, scanner)
   proof agrees_with_full_scan(document, fresh, scanner)

@@ -170,6 +170,11 @@ pub fn Document.new(
     ending(text.bytes, true, initial_state, scanner) == :stalls(text.size - stall.position)
   }
 
+  // Each cursor is rightly told whether its token starts a line.
+  claim before scan_one<Token, State>(rest, starts_line, _, _) {
+    starts_line == is_line_start(text, text.size - rest.size)
+  }
+
   content = GapText.new(text)
   var tokens = TokenList<Token, State>.new(initial_state), position = 0
   while position < text.size {
@@ -234,11 +239,17 @@ pub fn Document.replace(
     is_next_scan<Token, State>(text, state, edited[restart..], was.tokens.state_at(first))
   }
 
-  // It's never run at an old boundary beyond the edit, in an equal state. So it stops at the first.
-  claim before scan_one<Token, State>(text, _, state, _) {
+  // Each cursor is rightly told whether its token starts a line.
+  claim before scan_one<Token, State>(text, starts_line, _, _) {
+    starts_line == is_line_start(edited, edited.size - text.size)
+  }
+
+  // The scanner is never run at an old boundary beyond the edit, in an equal state, unless the
+  // token there was told otherwise about the start of a line. So it stops at the first.
+  claim before scan_one<Token, State>(text, starts_line, state, _) {
     every index in 0..=was.token_count() {
       if was.tokens.start_at(index) >= end and was.tokens.remaining_at(index) == text.size {
-        was.tokens.state_at(index) != state
+        not starts_alike(was.tokens, index, starts_line, state)
       }
     }
   }
@@ -271,9 +282,7 @@ pub fn Document.replace(
   prove every index in first..@tokens.gap() { is_scanned(@tokens, index, @bytes(), scanner) }
 
   // and then the old ones that were rejoined.
-  prove every index in @tokens.gap()..@token_count() {
-    @has_carried_over(index, was, index - @token_count() + was.token_count())
-  }
+  proof rejoined_are_carried_over(self, was, kept_from, shift)
 
   change
 }

@@ -51,6 +51,7 @@ fn rescan_all<Token: Owned + Copy, State: Owned + Copy + Equal>(
       == if rescans.is_empty() { tokens.gap() } else { kept_after(rescans, rescans.size) }
     invariant tokens.gap() <= kept_from
     invariant is_stop(tokens, splices, kept_after(rescans, rescans.size), next_edit)
+    invariant answer_stands(tokens, splices, kept_after(rescans, rescans.size), next_edit, now)
 
     // A plain scan of the whole text passes the place where the last rescan stopped.
     invariant if is_comparable and next_edit < splices.size {
@@ -109,7 +110,9 @@ fn rescan<Token: Owned + Copy, State: Owned + Copy + Equal>(
   }
 
   claim if succeeds and result.kept_from < tokens.count() {
-    tokens.state_at(result.kept_from) == state_after(result.scans, result.scans.size, first_state)
+    count = result.scans.size
+    ends_line = is_line_start_in(text, total_size(result.scans, count), starts_line)
+    starts_alike(tokens, result.kept_from, ends_line, state_after(result.scans, count, first_state))
   }
 
   claim if fails Stalled(stall) {
@@ -120,16 +123,21 @@ fn rescan<Token: Owned + Copy, State: Owned + Copy + Equal>(
     is_next_scan<Token, State>(rest, state, text, first_state)
   }
 
+  claim before scan_one<Token, State>(rest, told, _, _) {
+    told == is_line_start_in(text, text.size - rest.size, starts_line)
+  }
+
   // It makes no scan from a place where it could have stopped.
-  claim before scan_one<Token, State>(rest, _, state, _) {
-    not could_rejoin(tokens, splices, first_edit, new_size - rest.size, state)
+  claim before scan_one<Token, State>(rest, told, state, _) {
+    not could_rejoin(tokens, splices, first_edit, new_size - rest.size, told, state)
   }
 
   claim if succeeds {
     every done in 0..result.scans.size {
-      position = restart + total_size(result.scans, done)
+      size = total_size(result.scans, done)
+      told = is_line_start_in(text, size, starts_line)
       state = state_after(result.scans, done, first_state)
-      not could_rejoin(tokens, splices, first_edit, position, state)
+      not could_rejoin(tokens, splices, first_edit, restart + size, told, state)
     }
   }
 
@@ -167,8 +175,10 @@ fn rescan<Token: Owned + Copy, State: Owned + Copy + Equal>(
     }
 
     invariant every done in 0..scans.size {
-      position = restart + total_size(scans, done)
-      not could_rejoin(tokens, splices, first_edit, position, state_after(scans, done, first_state))
+      size = total_size(scans, done)
+      told = is_line_start_in(text, size, starts_line)
+      state = state_after(scans, done, first_state)
+      not could_rejoin(tokens, splices, first_edit, restart + size, told, state)
     }
 
     state: read State = if scans.last() is some(last) {
@@ -195,7 +205,8 @@ fn rescan<Token: Owned + Copy, State: Owned + Copy + Equal>(
     }
 
     proof cannot_rejoin(
-      tokens, splices, new_size, first_edit, next_edit, kept_from, position, state,
+      tokens, splices, new_size, first_edit, next_edit, kept_from, position, is_at_line_start,
+      state,
     )
     scan = scan_one(text[offset..], is_at_line_start, state, scanner)
     if scan.size == 0 { fail Stalled { position } }
@@ -279,13 +290,28 @@ spec fn is_just_beyond(splices: [Splice], index: Int, position: Int) -> Bool {
     and (index + 1 == splices.size or position < splices[index + 1].new_start)
 }
 
-// Whether a position in the finished text is an old boundary with an equal state, just beyond one
-// of the edits from `first_edit` on.
+// Whether an old boundary has an equal state, and any token there was told nothing different about
+// the start of a line.
+spec fn starts_alike<Token: Owned, State: Owned + Equal>(
+  tokens: TokenList<Token, State>,
+  index: Int,
+  starts_line: Bool,
+  state: State,
+) -> Bool {
+  require 0 <= index <= tokens.count()
+
+  tokens.state_at(index) == state
+    and (index == tokens.count() or tokens.scan_at(index).agrees_with(starts_line))
+}
+
+// Whether a position in the finished text is an old boundary that starts alike, just beyond one of
+// the edits from `first_edit` on.
 spec fn could_rejoin<Token: Owned, State: Owned + Equal>(
   tokens: TokenList<Token, State>,
   splices: [Splice],
   first_edit: Size,
   position: Int,
+  starts_line: Bool,
   state: State,
 ) -> Bool {
   opaque
@@ -293,7 +319,7 @@ spec fn could_rejoin<Token: Owned, State: Owned + Equal>(
   any reached in first_edit..splices.size {
     is_just_beyond(splices, reached, position) and any index in 0..=tokens.count() {
       tokens.start_at(index) + shift_of(splices, reached + 1) == position
-        and tokens.state_at(index) == state
+        and starts_alike(tokens, index, starts_line, state)
     }
   }
 }

@@ -88,7 +88,8 @@ spec fn follow_on<Token: Owned, State: Owned + Equal>(
   }
 }
 
-// Whether a rescan's scans are those of a plain scan of the finished text, from its first token on.
+// Whether a rescan's scans are those of a plain scan of the finished text, from its first token on,
+// and the old token that it stops at still has the right answer.
 spec fn Rescan.is_scan_of(
   self,
   tokens: TokenList<Token, State>,
@@ -99,6 +100,7 @@ spec fn Rescan.is_scan_of(
   opaque
 
   if @first > tokens.count() or @first_edit > splices.size { return false }
+  if not answer_stands(tokens, splices, @kept_from, @next_edit, now) { return false }
   restart = tokens.start_at(@first) + shift_of(splices, @first_edit)
   0 <= restart <= now.size
     and are_scanned(
@@ -108,6 +110,31 @@ spec fn Rescan.is_scan_of(
       is_line_start(now, restart),
       scanner,
     )
+}
+
+// Whether an old token starts at the end of the edit before `next_edit`. Only there can edits that
+// a token didn't look at change whether it starts a line.
+spec fn is_at_edit_end<Token: Owned, State: Owned>(
+  tokens: TokenList<Token, State>,
+  splices: [Splice],
+  index: Int,
+  next_edit: Int,
+) -> Bool {
+  0 <= index < tokens.count()
+    and 0 < next_edit <= splices.size
+    and tokens.start_at(index) == splices[next_edit - 1].end
+}
+
+// Whether a token that's there was told nothing about the start of a line that's now untrue.
+spec fn answer_stands<Token: Owned, State: Owned>(
+  tokens: TokenList<Token, State>,
+  splices: [Splice],
+  index: Int,
+  next_edit: Int,
+  now: [u8],
+) -> Bool {
+  not is_at_edit_end(tokens, splices, index, next_edit)
+    or tokens.scan_at(index).agrees_with(is_line_start(now, splices[next_edit - 1].new_end))
 }
 
 // Whether an old token, moved by `shift`, is the only one that the scanner could return there.
@@ -133,7 +160,8 @@ spec fn is_current_at<Token: Owned, State: Owned>(
     )
 }
 
-// Whether the old tokens that saw no edit are still right in the finished text.
+// Whether the old tokens that saw no edit are still right in the finished text, where their
+// answers stand.
 spec fn stay_current<Token: Owned, State: Owned>(
   tokens: TokenList<Token, State>,
   splices: [Splice],
@@ -144,7 +172,8 @@ spec fn stay_current<Token: Owned, State: Owned>(
 
   every next_edit in 0..=splices.size {
     every index in 0..tokens.count() {
-      if is_kept(tokens, splices, index, next_edit) {
+      if is_kept(tokens, splices, index, next_edit)
+          and answer_stands(tokens, splices, index, next_edit, now) {
         is_current_at(tokens, index, shift_of(splices, next_edit), now, scanner)
       }
     }
@@ -177,7 +206,7 @@ spec fn is_accounted_for<Token: Owned, State: Owned + Equal>(
 
   (any next_edit in 0..=splices.size {
     any index in 0..was.count() {
-      is_old_token(scan, start, state, was, splices, index, next_edit)
+      is_old_token(scan, start, state, was, splices, rescans, index, next_edit)
     }
   })
     or any found in rescans {
@@ -193,6 +222,7 @@ spec fn is_old_token<Token: Owned, State: Owned + Equal>(
   state: State,
   was: TokenList<Token, State>,
   splices: [Splice],
+  rescans: [Rescan<Token, State>],
   index: Int,
   next_edit: Int,
 ) -> Bool {
@@ -204,6 +234,9 @@ spec fn is_old_token<Token: Owned, State: Owned + Equal>(
     and identical(scan, was.scan_at(index))
     and start == was.start_at(index) + shift_of(splices, next_edit)
     and state == was.state_at(index)
+    and if is_at_edit_end(was, splices, index, next_edit) {
+      any found in rescans { found.kept_from == index and found.next_edit == next_edit }
+    }
 }
 
 spec fn is_new_token<Token: Owned, State: Owned + Equal>(
@@ -339,6 +372,7 @@ proof fn cannot_rejoin<Token: Owned, State: Owned + Equal>(
   next_edit: Int,
   kept_from: Int,
   position: Int,
+  starts_line: Bool,
   state: State,
 ) {
   spec old_position = position - shift_of(splices, next_edit)
@@ -350,14 +384,15 @@ proof fn cannot_rejoin<Token: Owned, State: Owned + Equal>(
   require if position >= splices[next_edit - 1].new_end {
     (kept_from == 0 or tokens.start_at(kept_from - 1) < old_position)
       and tokens.start_at(kept_from) >= old_position
-      and (tokens.start_at(kept_from) > old_position or tokens.state_at(kept_from) != state)
+      and (tokens.start_at(kept_from) > old_position
+        or not starts_alike(tokens, kept_from, starts_line, state))
   }
 
-  claim not could_rejoin(tokens, splices, first_edit, position, state)
+  claim not could_rejoin(tokens, splices, first_edit, position, starts_line, state)
 
   prove every index in 0..=tokens.count() {
     if position >= splices[next_edit - 1].new_end and tokens.start_at(index) == old_position {
-      tokens.state_at(index) != state
+      not starts_alike(tokens, index, starts_line, state)
     }
   } by {
     starts_rise(tokens)
@@ -380,7 +415,8 @@ proof fn kept_stay_current<Token: Owned + Copy + Equal, State: Owned + Copy + Eq
   if was.is_up_to_date(scanner) {
     prove every next_edit in 0..=splices.size {
       every index in 0..tokens.count() {
-        if is_kept(tokens, splices, index, next_edit) {
+        if is_kept(tokens, splices, index, next_edit)
+            and answer_stands(tokens, splices, index, next_edit, now) {
           is_current_at(tokens, index, shift_of(splices, next_edit), now, scanner)
         }
       }
@@ -419,6 +455,9 @@ proof fn sees_no_edit(
   require next_edit == splices.size or start + looked <= splices[next_edit].start
 
   claim 0 <= new_start <= now.size and look_the_same(now[new_start..], was[start..], looked)
+  claim if next_edit == 0 or splices[next_edit - 1].end < start {
+    is_line_start(now, new_start) == is_line_start(was, start)
+  }
 }
 
 proof fn skipped_are_kept<Token: Owned, State: Owned>(
@@ -431,6 +470,7 @@ proof fn skipped_are_kept<Token: Owned, State: Owned>(
   require is_stop(tokens, splices, kept, next_edit), kept <= first <= tokens.count()
   require next_edit == splices.size or none_looked_at(tokens, kept, first, splices[next_edit].start)
   claim every index in kept..first { is_kept(tokens, splices, index, next_edit) }
+  claim every index in kept + 1..first { not is_at_edit_end(tokens, splices, index, next_edit) }
   claim is_stop(tokens, splices, first, next_edit)
 }
 
@@ -448,6 +488,7 @@ proof fn plain_scan_passes_kept<Token: Owned, State: Owned>(
 
   require 0 <= kept <= first <= tokens.count(), 0 <= next_edit <= splices.size
   require every index in kept..first { is_kept(tokens, splices, index, next_edit) }
+  require every index in kept..first { answer_stands(tokens, splices, index, next_edit, now) }
   decreases first
 
   claim if stay_current(tokens, splices, now, scanner) and whole is not :never_returns {
@@ -587,7 +628,7 @@ proof fn one_more_is_committed<Token: Owned, State: Owned + Equal>(
     if index >= first {
       prove is_new_token(scan, start, state, was, splices, found, index - first)
     } else if index >= kept + added {
-      prove is_old_token(scan, start, state, was, splices, index - added, next_edit)
+      prove is_old_token(scan, start, state, was, splices, rescans, index - added, next_edit)
     }
   }
 }
@@ -616,7 +657,7 @@ proof fn all_are_committed<Token: Owned, State: Owned + Equal>(
     )
   } by {
     (scan, start, state) = (now.scan_at(index), now.start_at(index), now.state_at(index))
-    prove is_old_token(scan, start, state, was, splices, index - added, splices.size)
+    prove is_old_token(scan, start, state, was, splices, rescans, index - added, splices.size)
   }
 }
 
@@ -632,5 +673,47 @@ proof fn accounted_for_are_current<Token: Owned, State: Owned + Equal>(
   require every found in rescans { found.is_scan_of(was, splices, now, scanner) }
   claim if depends_only_on_what_it_saw(scanner) and stay_current(was, splices, now, scanner) {
     every index in 0..tokens.count() { is_current(tokens, index, now, scanner) }
+  }
+
+  if depends_only_on_what_it_saw(scanner) and stay_current(was, splices, now, scanner) {
+    prove every index in 0..tokens.count() { is_current(tokens, index, now, scanner) } by {
+      (scan, start, state) = (tokens.scan_at(index), tokens.start_at(index), tokens.state_at(index))
+      accounted_for_is_current(scan, start, state, was, splices, rescans, now, scanner)
+    }
+  }
+}
+
+proof fn accounted_for_is_current<Token: Owned, State: Owned + Equal>(
+  scan: Scan<Token, State>,
+  start: Int,
+  state: State,
+  was: TokenList<Token, State>,
+  splices: [Splice],
+  rescans: [Rescan<Token, State>],
+  now: [u8],
+  scanner: Scanner<Token, State>,
+) {
+  spec is_right = 0 <= start <= now.size
+    and is_only_answer(now[start..], is_line_start(now, start), state, scanner, scan)
+
+  require is_accounted_for(scan, start, state, was, splices, rescans)
+  require every found in rescans { found.is_scan_of(was, splices, now, scanner) }
+  require depends_only_on_what_it_saw(scanner), stay_current(was, splices, now, scanner)
+
+  claim is_right
+
+  prove every next_edit in 0..=splices.size {
+    every index in 0..was.count() {
+      if is_old_token(scan, start, state, was, splices, rescans, index, next_edit) { is_right }
+    }
+  } by {
+    prove answer_stands(was, splices, index, next_edit, now)
+    prove is_current_at(was, index, shift_of(splices, next_edit), now, scanner)
+  }
+
+  prove every found in rescans {
+    every index in 0..found.scans.size {
+      if is_new_token(scan, start, state, was, splices, found, index) { is_right }
+    }
   }
 }

@@ -186,6 +186,7 @@ internal spec fn Document.is_rescan_of(
 }
 
 // Whether a token is the old one at `old_index`, in an equal state and with the same text in view.
+// What it was told about the start of a line is as true as it was.
 spec fn Document.has_carried_over(
   self,
   index: Int,
@@ -201,6 +202,34 @@ spec fn Document.has_carried_over(
     and 0 <= start <= @bytes().size
     and 0 <= old_start <= was.bytes().size
     and look_the_same(@bytes()[start..], was.bytes()[old_start..], scan.looked)
+    and if scan.agrees_with(is_line_start(was.bytes(), old_start)) {
+      scan.agrees_with(is_line_start(@bytes(), start))
+    }
+}
+
+// The old tokens from a boundary that starts alike are carried over, if their text is the same.
+proof fn rejoined_are_carried_over<Token: Owned + Copy + Equal, State: Owned + Copy + Equal>(
+  now: Document<Token, State>,
+  was: Document<Token, State>,
+  kept: Int,
+  shift: Int,
+) {
+  spec stop = kept + now.token_count() - was.token_count()
+  spec old_start = was.tokens.start_at(kept)
+  spec start = old_start + shift
+
+  require has_tail(now.tokens, was.tokens, kept, shift)
+  require 0 <= old_start <= was.bytes().size, 0 <= start <= now.bytes().size
+  require now.bytes()[start..] == was.bytes()[old_start..]
+  require if kept < was.token_count() {
+    starts_alike(was.tokens, kept, is_line_start(now.bytes(), start), now.tokens.state_at(stop))
+  }
+
+  claim every index in stop..now.token_count() {
+    now.has_carried_over(index, was, index - now.token_count() + was.token_count())
+  }
+
+  starts_rise(was.tokens)
 }
 
 internal proof fn rescan_is_up_to_date<Token: Owned + Copy + Equal, State: Owned + Copy + Equal>(
@@ -212,6 +241,42 @@ internal proof fn rescan_is_up_to_date<Token: Owned + Copy + Equal, State: Owned
   claim if depends_only_on_what_it_saw(scanner) and was.is_up_to_date(scanner) {
     now.is_up_to_date(scanner)
   }
+
+  if depends_only_on_what_it_saw(scanner) and was.is_up_to_date(scanner) {
+    prove every index in 0..now.token_count() {
+      is_current(now.tokens, index, now.bytes(), scanner)
+    } by {
+      carried_over_is_current(now, index, was, index, scanner)
+      carried_over_is_current(
+        now,
+        index,
+        was,
+        index - now.token_count() + was.token_count(),
+        scanner,
+      )
+    }
+  }
+}
+
+proof fn carried_over_is_current<Token: Owned + Copy + Equal, State: Owned + Copy + Equal>(
+  now: Document<Token, State>,
+  index: Int,
+  was: Document<Token, State>,
+  old_index: Int,
+  scanner: Scanner<Token, State>,
+) {
+  claim if now.has_carried_over(index, was, old_index)
+      and is_current(was.tokens, old_index, was.bytes(), scanner) {
+    is_current(now.tokens, index, now.bytes(), scanner)
+  }
+}
+
+internal proof fn full_scan_is_up_to_date<Token: Owned + Copy + Equal, State: Owned + Copy + Equal>(
+  document: Document<Token, State>,
+  scanner: Scanner<Token, State>,
+) {
+  require document.is_full_scan(scanner)
+  claim if depends_only_on_what_it_saw(scanner) { document.is_up_to_date(scanner) }
 }
 
 internal proof fn agrees_with_full_scan<Token: Owned + Copy + Equal, State: Owned + Copy + Equal>(
