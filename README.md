@@ -85,6 +85,7 @@ A scanner takes a state and a cursor, consumes at least one character, and retur
 |-|-|
 | `peek()`, `peek(ahead)`, `is_at(text)`, `is_at_end()` | Look without consuming. |
 | `next()`, `eat(text)`, `eat_while(test)` | Consume a character, a given text, or a run of characters. |
+| `is_at_line_start()` | Returns whether the cursor is at the start of the whole text, or right after a line feed. That goes by all that was consumed, even past a marked end. |
 | `consumed()` | Returns what this call has consumed, as for finding a keyword. |
 | `mark_end()` | Ends the token here, so that what's consumed afterwards is only lookahead. |
 
@@ -93,11 +94,11 @@ A scanner takes a state and a cursor, consumes at least one character, and retur
 - **Keep states small,** since each token stores one. Share a large one as a `Frozen`. Leave out line numbers and other counts, or an edit will change every later state, and be rescanned to the end.
 
 ## Speed
-An edit costs the rescanning, plus the distance from the last edit, since the text and the tokens are kept in gap buffers. Opening a comment may rescan to the end. A token that looked far ahead, such as an unclosed quote, makes each edit in its view rescan from that token.
+An edit costs the rescanning, plus the distance from the last edit, since the text and the tokens are kept in gap buffers. Opening a comment may rescan to the end. A token that looked far ahead, such as an unclosed quote, makes each edit in its view rescan from that token. The token at an edit's end is also rescanned if it asked `is_at_line_start` before consuming anything, and the edit changed the answer.
 
 `replace_many` also costs a sort of its edits, and the distance from the first to the last. Applying a `Change` or a whole `Revision` costs one pass over your list, from the first changed token on.
 
-A cursor call doesn't get slower as a token gets longer. `peek(ahead)` has to step over the characters between, but peeks from one position share that work. It starts again once you consume, so to look far ahead as you go, use `mark_end`.
+A cursor call doesn't get slower as a token or a line gets longer. `peek(ahead)` has to step over the characters between, but peeks from one position share that work. It starts again once you consume, so to look far ahead as you go, use `mark_end`.
 
 test/large.stet uses 10 MB of text with 4.6 million tokens. A full scan takes about 200 ms, a keystroke under 1 µs, and an edit at a random place about 7 ms. The first jump across half of the text takes about 85 ms. Making 100,000 shuffled edits in one call, and updating a list of spans, takes two or three times as long as a full scan. A keystroke at three nearby carets takes a few µs.
 
@@ -109,19 +110,20 @@ The proofs use Int for your tokens and states, so they say nothing about an `==`
 - An edit is refused as invalid exactly when its range is. Any refusal leaves the text and the tokens as they were.
 - `new` fails exactly when a plain scan stalls, and says where.
 - An accepted edit replaces just its range. No token is empty, and they cover the text with no gap or overlap. `get`, `spans`, `spans_in` and `index_at` agree with one another.
-- `replace` first runs the scanner at the earliest token that looked at the edit, and after that only where its last token ended. It never runs it at an old boundary, at or beyond the edit's end, in an equal state. This leaves out a scanner that makes documents of its own.
+- `replace` first runs the scanner at the earliest token that looked at the edit, and after that only where its last token ended. It never runs it at an old boundary, at or beyond the edit's end, in an equal state, unless the old token there asked whether it started a line and the answer has changed. This leaves out a scanner that makes documents of its own, and so does the next.
+- `new` and `replace` tell each cursor that its token starts a line exactly when it's at the start of the text or right after a line feed.
 
 **For `replace_many`, with any scanner:**
 - It's refused as invalid or overlapping exactly when the table above says, and names those edits and that reason. Any refusal leaves the text and the tokens as they were.
 - Otherwise the text is what the edits make in text order, and the undo list has where each new text lies and what it replaced.
 - Applying its changes to the old tokens, one by one or all at once, gives the new ones.
 
-**For the cursor:** what each call returns, what it consumes, and exactly how far it records having looked. A call never panics. For `eat_while`, that's with a test that depends only on its character.
+**For the cursor:** what each call returns, what it consumes, and exactly how far it records having looked. A call never panics. For `eat_while`, that's with a test that depends only on its character. `is_at_line_start` consumes nothing and looks at nothing ahead. It says whether the last byte consumed is a line feed, or if there's none, whether the token starts a line, and then it records that answer.
 
 **For any scanner that does nothing but make the cursor's calls:**
-- A token and the next state are what the scanner returned. The token ends between characters, at the last mark or else after what was consumed, and keeps just the lookahead that the cursor recorded.
-- The scanner's answer depends only on its state and on the text that the cursor recorded.
-- After any calls of `replace` and `replace_many`, the tokens, their positions and the final state match a full scan.
+- A token and the next state are what the scanner returned. The token ends between characters, at the last mark or else after what was consumed, and keeps just the lookahead and the line-start answer that the cursor recorded.
+- The scanner's answer depends only on its state and on the text and the line-start answer that the cursor recorded.
+- After any calls of `replace` and `replace_many`, the tokens, their positions and the final state match a full scan, in which `is_at_line_start` says yes exactly at the start of the text and right after a line feed.
 - A valid edit, or a list of them with no overlap, is refused exactly when a full scan of the finished text would stall, and with the same position.
 - Passing an undo list straight back is never refused, and restores the text, the tokens and the final state.
 
@@ -129,10 +131,11 @@ Those are proved of every script of calls in which each answer chooses what come
 
 ## What's only tested
 - test/misuse.sh checks that the compiler refuses those scanners, and that the cursor has no public field, and no call that the proof leaves out.
-- tests/model.tests makes up edits and scanners, which use every cursor call, and compares each result with a plain full scan. Beyond what's proved, it checks that no call on a document panics, and which reason `replace` gives for an invalid edit. For `replace_many`, it checks where each rescan starts and stops, and that each gives one change, which has every edited token and is trimmed as `replace` would trim it. That the scanner only ever sees the finished text is tested by its tokens and stalls. Its tokens have their own `==`, and one of its `eat_while` tests keeps a count.
+- tests/model.tests makes up edits and scanners, which use every cursor call, and compares each result with a plain full scan. Beyond what's proved, it checks that no call on a document panics, and which reason `replace` gives for an invalid edit. For `replace_many`, it checks where each rescan starts and stops, and that each gives one change, which has every edited token and is trimmed as `replace` would trim it. That the scanner only ever sees the finished text, and its line starts, is tested by its tokens and stalls. Its tokens have their own `==`, and one of its `eat_while` tests keeps a count.
+- tests/line_starts.tests has examples of `is_at_line_start`, and of edits that change its answer.
 - tests/own_types.tests has tokens and states that hold a Text, a float, a List and a Set, and a scanner that makes documents of its own.
 - tests/long_tokens.tests checks that no cursor call slows down in a token of 1 MB, and that peeks share their work.
-- test/large.stet checks that typing in a large text is far cheaper than scanning it, at one caret or three, and that 100,000 edits in one call take under 20 full scans, which leaves room for a busy machine. Other tests cover the failures' messages and the demos.
+- test/large.stet checks that typing in a large text is far cheaper than scanning it, at one caret or three, or with a scanner that asks about line starts at every token, even in one line of 10 MB. It also checks that 100,000 edits in one call take under 20 full scans, which leaves room for a busy machine. Other tests cover the failures' messages and the demos.
 
 ## What's checked at run time
 Positions are checked for overflow and for being between characters, and the arguments of `slice`, `Change.apply` and `Revision.apply` for being in range. Each of those panics if it fails.
