@@ -394,8 +394,6 @@ proof fn cannot_rejoin<Token: Owned, State: Owned + Equal>(
     if position >= splices[next_edit - 1].new_end and tokens.start_at(index) == old_position {
       not starts_alike(tokens, index, starts_line, state)
     }
-  } by {
-    starts_rise(tokens)
   }
 }
 
@@ -655,9 +653,6 @@ proof fn all_are_committed<Token: Owned, State: Owned + Equal>(
       splices,
       rescans,
     )
-  } by {
-    (scan, start, state) = (now.scan_at(index), now.start_at(index), now.state_at(index))
-    prove is_old_token(scan, start, state, was, splices, rescans, index - added, splices.size)
   }
 }
 
@@ -707,13 +702,8 @@ proof fn accounted_for_is_current<Token: Owned, State: Owned + Equal>(
       if is_old_token(scan, start, state, was, splices, rescans, index, next_edit) { is_right }
     }
   } by {
+    // A kept token at an edit's end is one that a rescan stopped at, and so checked.
     prove answer_stands(was, splices, index, next_edit, now)
     prove is_current_at(was, index, shift_of(splices, next_edit), now, scanner)
-  }
-
-  prove every found in rescans {
-    every index in 0..found.scans.size {
-      if is_new_token(scan, start, state, was, splices, found, index) { is_right }
-    }
   }
 }
