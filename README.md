@@ -103,22 +103,27 @@ A cursor call doesn't get slower as a token or a line gets longer. `peek(ahead)`
 test/large.stet uses 10 MB of text with 4.6 million tokens. A full scan takes about 200 ms, a keystroke under 1 µs, and an edit at a random place about 7 ms. The first jump across half of the text takes about 85 ms. Making 100,000 shuffled edits in one call, and updating a list of spans, takes two or three times as long as a full scan. A keystroke at three nearby carets takes a few µs.
 
 ## What's proved
-The proofs use Int for your tokens and states, so they say nothing about an `==` of your own. Unless one says otherwise, they cover calls that return, and don't rule out a panic or a scanner that loops forever.
+The proofs use Int for your tokens and states. So they don't cover values that are `==` and yet differ, as can happen with a Map, a Set, a float or an `==` of your own. They assume that you pass the same scanner to every call. They say nothing about speed, and except for the cursor's calls, they don't rule out a panic. Nor do they rule out a scanner that loops forever.
 
 **For any scanner:**
-- Applying the change from `replace` to the old tokens gives the new ones, and no token that an edit reached into is left out of it. It's as small as that allows: it never begins or ends by replacing a token that's clear of the edit with an equal one of the same size.
+- Applying the change from `replace` to the old tokens gives the new ones, and no token that an edit reached into is left out of it. The change is as small as that allows: it never begins or ends by replacing a token that's clear of the edit with an equal one of the same size.
 - An edit is refused as invalid exactly when its range is. Any refusal leaves the text and the tokens as they were.
-- `new` fails exactly when a plain scan stalls, and says where.
+- `new` fails exactly when a full scan stalls, and says where.
 - An accepted edit replaces just its range. No token is empty, and they cover the text with no gap or overlap. `get`, `spans`, `spans_in` and `index_at` agree with one another.
-- `replace` first runs the scanner at the earliest token that looked at the edit, and after that only where its last token ended. It never runs it at an old boundary, at or beyond the edit's end, in an equal state, unless the old token there asked whether it started a line and the answer has changed. This leaves out a scanner that makes documents of its own, and so does the next.
+
+**For any scanner that makes no documents of its own:**
+- `replace` starts scanning at the earliest token that looked at the edit, and goes on token by token.
+- It stops at the first old boundary that it reaches in an equal state, at or beyond the edit's end. It may go past one only if the old token there asked whether it started a line, and the answer has changed.
 - `new` and `replace` tell each cursor that its token starts a line exactly when it's at the start of the text or right after a line feed.
 
 **For `replace_many`, with any scanner:**
 - It's refused as invalid or overlapping exactly when the table above says, and names those edits and that reason. Any refusal leaves the text and the tokens as they were.
-- Otherwise the text is what the edits make in text order, and the undo list has where each new text lies and what it replaced.
-- Applying its changes to the old tokens, one by one or all at once, gives the new ones.
+- If it's accepted, the text is what the edits make in text order, and the undo list has where each new text lies and what it replaced.
+- Applying its changes to the old tokens, one by one or all at once, gives the new ones. That they include every edited token and are kept small is only tested, as is where its rescans start and stop.
 
-**For the cursor:** what each call returns, what it consumes, and exactly how far it records having looked. A call never panics. For `eat_while`, that's with a test that depends only on its character. `is_at_line_start` consumes nothing and looks at nothing ahead. It says whether the last byte consumed is a line feed, or if there's none, whether the token starts a line, and then it records that answer.
+**For the cursor,** provided that the test you give `eat_while` depends only on its character:
+- Each call returns and consumes what it should, records exactly how far it looked, and never panics.
+- `is_at_line_start` consumes nothing and looks at nothing ahead. Before anything is consumed, it says whether the token starts a line, and records that answer. After that, it says whether the last character consumed is a line feed.
 
 **For any scanner that does nothing but make the cursor's calls:**
 - A token and the next state are what the scanner returned. The token ends between characters, at the last mark or else after what was consumed, and keeps just the lookahead and the line-start answer that the cursor recorded.
@@ -127,7 +132,7 @@ The proofs use Int for your tokens and states, so they say nothing about an `==`
 - A valid edit, or a list of them with no overlap, is refused exactly when a full scan of the finished text would stall, and with the same position.
 - Passing an undo list straight back is never refused, and restores the text, the tokens and the final state.
 
-Those are proved of every script of calls in which each answer chooses what comes next (scripted.stet). The last three are also proved of any other scanner, provided that its answer depends only on its state and on what was recorded. That your scanner can do no more than a script isn't proved. It rests on the compiler, which refuses one that copies the cursor, reads its fields, changes a variable outside itself or uses a port.
+In those five proofs, a scanner is a script: any series of cursor calls in which each answer chooses what comes next (scripted.stet). The last three are also proved of any other scanner, provided that its answer depends only on its state and on what was recorded. That your scanner can do no more than a script isn't proved. It rests on the compiler, which refuses one that copies the cursor, reads its fields, changes a variable outside itself or uses a port.
 
 ## What's only tested
 - test/misuse.sh checks that the compiler refuses those scanners, and that the cursor has no public field, and no call that the proof leaves out.
