@@ -18,7 +18,7 @@ In row c the text declares the names, as C does with typedefs. It has one more l
 
 The right answer: each should take about one full scan, or a few for b. README.md says of states "Share a large one as a `Frozen`", and that an edit costs the rescanning plus the distance from the last edit. None of these rescans more than the whole text. The ticket for `replace_many` asked for 100,000 edits in 10 MB in "a few full scans at most", and b takes 55.
 
-The times are from `stet build`, and those of a and c grow with the number of names times the size of the text. With the state's two fields swapped, a takes 0.25 s. The tokens matched a full scan after b and a. A stack shows it too: with `type Stack = empty | on(Char, Frozen<Stack>)`, pushed at `(` and popped at `)`, typing `(` before 30,000 nested pairs (60 KB) took 15 s.
+The times are from `stet build`, and those of a and c grow with the number of names times the size of the text. With the state's two fields swapped, a takes 0.25 s. The tokens matched a full scan after b followed by a. A stack shows it too: with `type Stack = empty | on(Char, Frozen<Stack>)`, pushed at `(` and popped at `)`, typing `(` before 30,000 nested pairs (60 KB) took 15 s.
 
 **2. demo/screenplay.stet reports false problems for some text that isn't ASCII.** The package isn't affected.
 - In `INT. KITCHEN\n\nADA\n\nЧайник кипит.\n\n水开了。\n\nThe kettle boils.\n\nCUT TO:\n`, the Russian and Chinese sentences should be action, as the English one is, since they aren't in capitals. Each is reported as a speech in which "nothing is said".
