@@ -1,48 +1,9 @@
 // Edits a text of 10 MB, checks the tokens against a full scan, and prints how long each job took.
 import random
-import relex { Cursor, Document, Edit, Revision }
+import relex { Cursor, Document, Edit }
+import ./workload { Code, Kind, insert, line, open, replace_many, scan, timed }
 
-type Kind = word | number | comment | symbol
-type Code = Document<Kind, Bool>
-
-const line = "let total = price * 12 + shipping(weight)\n"
 const line_count = 240_000
-
-fn scan(is_in_comment: Bool, edit cursor: Cursor) -> (Kind, Bool) {
-  if is_in_comment or cursor.eat("/*") {
-    while not cursor.eat("*/") {
-      if cursor.next() is none | some('\n') { return (:comment, true) }
-    }
-
-    return (:comment, false)
-  }
-
-  if cursor.eat_while(char => char is 'a'..='z') { return (:word, false) }
-  if cursor.eat_while(char => char.is_digit()) { return (:number, false) }
-  cursor.next()
-  (:symbol, false)
-}
-
-// Runs a job, and returns the time that it took on average.
-fn timed(job: Str, repeats: Int, run: fn(Int)) -> Duration {
-  start = Clock.monotonic()
-  for round in 0..repeats { run(round) }
-  average = (Clock.monotonic() - start) / repeats
-  Console.print("{job}: {average}")
-  average
-}
-
-fn open(text: Str) -> Code {
-  Document.new(text, false, scan) catch e { panic("{e}") }
-}
-
-fn insert(edit document: Code, position: Int, text: Str) {
-  document.replace(position, position, text, scan) catch e { panic("{e}") }
-}
-
-fn replace_many(edit document: Code, edits: [Edit]) -> Revision<Kind> {
-  document.replace_many(edits, scan) catch e { panic("{e}") }
-}
 
 // Makes 100,000 shuffled edits from one end of the text to the other, and undoes them. Returns
 // whether that was right, and fast enough.
