@@ -41,3 +41,13 @@ pub fn insert(edit document: Code, position: Int, text: Str) {
 pub fn replace_many(edit document: Code, edits: [Edit]) -> Revision<Kind> {
   document.replace_many(edits, scan) catch e { panic("{e}") }
 }
+
+// Runs a job once, and panics if it takes longer than the limit.
+pub fn within_limit<T: Owned>(job: Str, limit: Duration, run: fn() -> T) -> T {
+  start = Clock.monotonic()
+  result = run()
+  taken = Clock.monotonic() - start
+  Console.print("{job}: {taken}")
+  if taken > limit { panic("{job} took {taken}, and the limit is {limit}") }
+  result
+}
