@@ -36,8 +36,8 @@ internal fn text_order(edits: [Edit]) -> List<Size> {
   order
 }
 
-// Makes edits that are valid and in text order, and returns the edits that undo them. The gap only
-// moves forwards after the first, so it crosses the text once.
+// Makes edits that are valid and in text order, and returns the edits that undo them. They're made
+// as one replacement, since in JavaScript each write to `content` copies all of it.
 fn make_edits(edit content: GapText, edits: [Edit]) -> List<Edit> {
   spec was = (old content).bytes()
 
@@ -45,21 +45,32 @@ fn make_edits(edit content: GapText, edits: [Edit]) -> List<Edit> {
   claim result.size == edits.size and undoes(result, content.bytes(), edits, was)
   claim content.bytes() == edited_text(was, edits)
 
-  var undo = List<Edit>(), shift = 0
+  if edits.is_empty() { return [] }
+
+  first = edits[0].start
+  content.move_gap(first)
+  rest = content.after_gap()
+  var undo = List<Edit>(), edited = "", kept_from = first
   for done, step in edits {
-    // The text is the old one after the edits so far, which have moved the rest by `shift`.
-    invariant undo.size == done and undoes(undo, content.bytes(), edits, was)
-    invariant shift == end_of_edits(undo, done) - end_of_edits(edits, done)
+    // `edited` is what the edits so far make of the old text from `first` up to `kept_from`.
+    invariant kept_from == if done == 0 { first } else { end_of_edits(edits, done) }
+    invariant first + edited.size == if done == 0 { first } else { end_of_edits(undo, done) }
+    invariant undo.size == done and 0 <= first <= kept_from <= was.size
+    invariant undoes(undo, was[..first] + edited.bytes + was[kept_from..], edits, was)
 
     spec undo_before = undo
-    spec text_before = content.bytes()
-    (start, end) = (step.start + shift, step.end + shift)
-    undo.push(Edit { start, end: start + step.text.size, text: content.slice(start, end) })
-    content.replace(start, end, step.text)
-    shift += step.text.size - (end - start)
-    proof undoes_one_more(undo_before, text_before, undo[done], content.bytes(), edits, was)
+    spec text_before = was[..first] + edited.bytes + was[kept_from..]
+    edited.add(rest[kept_from - first..step.start - first])
+    start = first + edited.size
+    edited.add(step.text)
+    replaced = rest[step.start - first..step.end - first]
+    undo.push(Edit { start, end: first + edited.size, text: replaced })
+    kept_from = step.end
+    spec text_after = was[..first] + edited.bytes + was[kept_from..]
+    proof undoes_one_more(undo_before, text_before, undo[done], text_after, edits, was)
   }
 
+  content.replace(first, kept_from, edited)
   proof undo_goes_both_ways(undo, content.bytes(), edits, was)
   undo
 }

@@ -87,26 +87,39 @@ internal fn GapText.move_gap(edit self, position: Size) {
   @gap_end = new_end
 }
 
-// Replaces the text from `start` up to `end`.
+// Replaces the text from `start` up to `end`. The new text goes after the gap, since a rescan is
+// about to read it there.
 internal fn GapText.replace(edit self, start: Size, end: Size, inserted: Str) {
   require start <= end, @is_boundary(start), @is_boundary(end)
   claim never panics
   claim @bytes() == (old self).bytes()[..start] + inserted.bytes + (old self).bytes()[end..]
 
-  @move_gap(end)
-  blank_out(edit @buffer, start, end - start)
-  @gap_start = start
+  @move_gap(@gap_start.clamp(start, end))
+  @absorb(start, end)
   if @gap_end - @gap_start < inserted.size { @widen_gap(inserted.size) }
-  overwrite(edit @buffer, start, inserted)
-  @gap_start += inserted.size
+  overwrite(edit @buffer, @gap_end - inserted.size, inserted)
+  @gap_end -= inserted.size
+}
+
+// Deletes the text from `start` up to `end`, on both sides of the gap.
+fn GapText.absorb(edit self, start: Size, end: Size) {
+  require start <= @gap_start <= end, @is_boundary(start), @is_boundary(end)
+  claim @gap_start == start
+  claim @bytes() == (old self).bytes()[..start] + (old self).bytes()[end..]
+
+  blank_out(edit @buffer, start, @gap_start - start)
+  blank_out(edit @buffer, @gap_end, end - @gap_start)
+  @gap_end += end - @gap_start
+  @gap_start = start
 }
 
 // The spare room grows with the buffer, so that a run of insertions seldom has to move the text.
 fn GapText.widen_gap(edit self, needed: Size) {
+  require @gap_end - @gap_start < needed
   claim @gap_start == old @gap_start and @gap_end - @gap_start >= needed
   claim @bytes() == (old self).bytes()
 
-  extra = needed + @buffer.size / 4
+  extra = needed - (@gap_end - @gap_start) + @buffer.size / 4
   @buffer.insert(@gap_end, " ".repeat(extra))
   @gap_end += extra
 }
@@ -122,7 +135,8 @@ fn blank_out(edit buffer: Text, start: Size, size: Size) {
   overwrite(edit buffer, start, " ".repeat(size))
 }
 
-// The buffer keeps its size, so nothing after this text has to move.
+// The buffer keeps its size, so nothing after this text has to move. But in JavaScript, where a
+// string can't be changed, any write copies the whole buffer.
 fn overwrite(edit buffer: Text, start: Size, text: Str) {
-  buffer.replace_range(start, start + text.size, text)
+  if not text.is_empty() { buffer.replace_range(start, start + text.size, text) }
 }
