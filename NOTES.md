@@ -12,7 +12,7 @@
 6. My scanner is rerun only from the earliest token that looked at the next edit, among those from the last rescan's stop on, and only as far as the first old boundary beyond the edit that it reaches in an equal state. The boundary at an edit's end is beyond it, unless the old token there asked whether it started a line, before it had consumed anything, and the answer is now different. A rescan that reaches the following edit's start, even exactly, has to get beyond that one too.
 7. A token whose text was edited is reported, even if its value and position are the same.
 8. Passing the undo list straight back is never refused, and restores my text and tokens.
-9. The cost of a call, and of applying its changes at once, never multiplies the number of edits by the size of the text.
+9. In every build, the cost of a call, and of applying its changes at once, never multiplies the number of edits by the size of the text.
 10. My scanner is told that it's at the start of a line exactly at the start of the text and right after a line feed. That goes by all that it has consumed, even past a marked end. Asking consumes nothing, looks at nothing ahead, and takes no longer in a long line or token.
 11. If my scanner never asks that, where lines start makes no difference to its tokens, changes or rescans.
 

@@ -94,13 +94,24 @@ A scanner takes a state and a cursor, consumes at least one character, and retur
 - **Keep states small,** since each token stores one. Share a large one as a `Frozen`. Leave out line numbers and other counts, or an edit will change every later state, and be rescanned to the end.
 
 ## Speed
-An edit costs the rescanning, plus the distance from the last edit, since the text and the tokens are kept in gap buffers. Opening a comment may rescan to the end. A token that looked far ahead, such as an unclosed quote, makes each edit in its view rescan from that token. The token at an edit's end is also rescanned if it asked `is_at_line_start` before consuming anything, and the edit changed the answer.
+An edit costs the rescanning, plus the distance from the last edit, since the text and the tokens are kept in gap buffers. The script build has one more cost, which is given below. Opening a comment may rescan to the end. A token that looked far ahead, such as an unclosed quote, makes each edit in its view rescan from that token. The token at an edit's end is also rescanned if it asked `is_at_line_start` before consuming anything, and the edit changed the answer.
 
 `replace_many` also costs a sort of its edits, and the distance from the first to the last. Applying a `Change` or a whole `Revision` costs one pass over your list, from the first changed token on.
 
 A cursor call doesn't get slower as a token or a line gets longer. `peek(ahead)` has to step over the characters between, but peeks from one position share that work. It starts again once you consume, so to look far ahead as you go, use `mark_end`.
 
 test/large.stet uses 10 MB of text with 4.6 million tokens. A full scan takes about 200 ms, a keystroke under 1 µs, and an edit at a random place about 7 ms. The first jump across half of the text takes about 85 ms. Making 100,000 shuffled edits in one call, and updating a list of spans, takes two or three times as long as a full scan. A keystroke at three nearby carets takes a few µs.
+
+### In a browser
+**Build an editor as Wasm.** In the script build (`--js` or `--lib js`), which a web page gets by default, each call of `replace` or `replace_many` also copies the whole text a few times. That's because a scanner is lent the text as one string, and JavaScript can't change a string in place. These times are from release builds, in node 22:
+
+| Text | A keystroke, as a script | A keystroke, as Wasm | A full scan, as a script | A full scan, as Wasm |
+|-|-|-|-|-|
+| 100 KB | 0.2 ms | under 0.01 ms | 45 ms | 7 ms |
+| 1 MB | 4.5 ms | under 0.01 ms | 210 ms | 40 ms |
+| 10 MB | 42 ms | under 0.01 ms | 1.7 s | 280 ms |
+
+That cost is for each call, and not for each edit. So pass many edits to one `replace_many`, which takes a few full scans at most in every build. As a script, renaming a word on each of the 24,000 lines of 1 MB takes under two.
 
 ## What's proved
 The proofs use Int for your tokens and states. So they don't cover values that are `==` and yet differ, as can happen with a Map, a Set, a float or an `==` of your own. They assume that you pass the same scanner to every call. They say nothing about speed, and except for the cursor's calls, they don't rule out a panic. Nor do they rule out a scanner that loops forever.
@@ -140,7 +151,10 @@ In those five proofs, a scanner is a script: any series of cursor calls in which
 - tests/line_starts.tests has examples of `is_at_line_start`, and of edits that change its answer.
 - tests/own_types.tests has tokens and states that hold a Text, a float, a List and a Set, and a scanner that makes documents of its own.
 - tests/long_tokens.tests checks that no cursor call slows down in a token of 1 MB, and that peeks share their work.
-- test/large.stet checks that typing in a large text is far cheaper than scanning it, at one caret or three, or with a scanner that asks about line starts at every token, even in one line of 10 MB. It also checks that 100,000 edits in one call take under 20 full scans, which leaves room for a busy machine. Other tests cover the failures' messages and the demos.
+- test/large.stet checks that typing in a large text is far cheaper than scanning it, at one caret or three, or with a scanner that asks about line starts at every token, even in one line of 10 MB. It also checks that 100,000 edits in one call take under 20 full scans, which leaves room for a busy machine.
+- test/many_edits.stet checks the same limit for drawn lists of edits of many shapes, and for undoing them and having them refused.
+- test/other_builds.sh runs that as a script and as Wasm, and test/large.stet as Wasm.
+- Other tests cover the failures' messages and the demos.
 
 ## What's checked at run time
 Positions are checked for overflow and for being between characters, and the arguments of `slice`, `Change.apply` and `Revision.apply` for being in range. Each of those panics if it fails.

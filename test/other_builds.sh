@@ -6,3 +6,6 @@ set -eu
 for build in --js --wasm; do
   stet run test/many_edits.stet "$build"
 done
+
+# As JavaScript, a keystroke copies the whole text. So README.md tells editors to choose Wasm.
+stet run test/large.stet --wasm
