@@ -1,8 +1,5 @@
 # Notes
 
-## Open questions about the spec
-- **May a rescan pass the boundary at an edit's end, if the edit changed whether a line starts there?** SPEC.md stops it there in an equal state, but also says that tokens match a full scan, and both can't hold if the old token there had asked. Taken as yes, in just that case (rule 6). Otherwise a heading would stay one after the line feed before it was deleted.
-
 ## Rules that must always hold
 1. After any edits, my tokens and their positions are those of a full scan, provided that my equal states scan alike.
 2. Applying the reported changes to my old tokens, one by one in order or all at once, gives the new ones.
