@@ -1,4 +1,5 @@
 // Checks that scanners with much to remember are fast, when they're written as README.md advises.
+// other_builds.sh runs it too.
 import relex { Change, Document, Edit, Scanner, Span }
 import ../demo/brackets
 import ../demo/declared_names
@@ -80,7 +81,15 @@ fn check_brackets() {
   expect_that(document.token_count() == 60_001)
 }
 
+fn check_deep_edit() {
+  var document = open(nested(10_000, "a"), brackets.empty(), brackets.scan)
+  change = document.replace(10_000, 10_001, "b", brackets.scan) catch e { panic("{e}") }
+  span = Span { token: brackets.Kind.other, start: 10_000, end: 10_001 }
+  expect_that(change == Change { first: 10_000, removed: 1, inserted: [span], shift: 0 })
+}
+
 fn main() {
+  check_deep_edit()
   check_fixed_names()
   check_declared_names()
   check_brackets()

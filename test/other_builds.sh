@@ -5,6 +5,7 @@ set -eu
 
 for build in --js --wasm; do
   stet run test/many_edits.stet "$build"
+  stet run test/large_states.stet "$build"
 done
 
 # As JavaScript, a keystroke copies the whole text. So README.md tells editors to choose Wasm.
