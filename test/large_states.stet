@@ -1,5 +1,6 @@
 // Checks that scanners with much to remember are fast, when they're written as README.md advises.
 // other_builds.sh runs it too.
+import random
 import relex { Change, Document, Edit, Scanner, Span }
 import ../demo/brackets
 import ../demo/declared_names
@@ -8,8 +9,11 @@ import ./workload { line, timed, within_limit }
 
 const line_count = 240_000
 
+// This leaves room for a busy machine, even where a full scan is over in a moment.
+fn limit_for(full_scan: Duration) -> Duration { max(full_scan * 20, 1s) }
+
 // Makes edits in one call, and returns their changes. It panics if they take more than a few full
-// scans, or give other tokens than one. The limit leaves room for a busy machine.
+// scans, or give other tokens than one.
 fn check<Token: Owned + Copy + Equal, State: Owned + Copy + Equal>(
   job: Str,
   text: Str,
@@ -19,7 +23,7 @@ fn check<Token: Owned + Copy + Equal, State: Owned + Copy + Equal>(
 ) -> List<Change<Token>> {
   var document = open("", state, scanner)
   full_scan = timed("a full scan", 1, _ => document = open(text, state, scanner))
-  revision = within_limit("  {job}", full_scan * 20, () => {
+  revision = within_limit("  {job}", limit_for(full_scan), () => {
     document.replace_many(edits, scanner) catch e { panic("{e}") }
   })
 
@@ -88,9 +92,67 @@ fn check_deep_edit() {
   expect_that(change == Change { first: 10_000, removed: 1, inserted: [span], shift: 0 })
 }
 
+// Edits one byte at each of `count` drawn places, to one of the given texts.
+fn draw_edits(edit rng: random.Rng, text: Str, count: Size, texts: [Str]) -> List<Edit> {
+  List.filled_by(count, index => {
+    start = index * text.size / count + rng.below(text.size / count)
+    Edit { start, end: start + 1, text: texts[rng.below(texts.size)] }
+  })
+}
+
+// A state costs an edit in three ways: when it's made, when it's compared with an equal one, and
+// when it's compared with one that differs only in its oldest part. This tries each, on a state
+// that grows with each row of the text. `others` are the texts that drawn edits choose from.
+fn check_growing_state<Token: Owned + Copy + Equal, State: Owned + Copy + Equal>(
+  row: fn(Int) -> Text,
+  first_row: Str,
+  others: [Str],
+  state: State,
+  scanner: Scanner<Token, State>,
+) {
+  var rng = random.new(1)
+  rows = List.filled_by(40_000, index => "      " + row(index))
+  text = rows.join("")
+
+  // A full scan is the measure of the rest, so it mustn't grow faster than the text.
+  small = rows[..rows.size / 100].join("")
+  scans = timed("100 scans of a hundredth", 1, _ => {
+    for _ in 0..100 { _ = open(small, state, scanner) }
+  })
+
+  _ = within_limit("  a full scan", limit_for(scans), () => open(text, state, scanner))
+
+  var spaces = List<Edit>(), start = 0
+  for one in rows {
+    spaces.push(Edit { start: start + 2, end: start + 3, text: "a" })
+    start += one.size
+  }
+
+  expect_that(check("an edit in every row", text, spaces, state, scanner).size == rows.size)
+  first = Edit { start: 0, end: rows[0].size, text: first_row }
+  _ = check("changing the first row", text, [first], state, scanner)
+  for count in [1, 100, 10_000] {
+    _ = check(
+      "{count} drawn edits",
+      text,
+      draw_edits(edit rng, text, count, others),
+      state,
+      scanner,
+    )
+  }
+}
+
 fn main() {
   check_deep_edit()
   check_fixed_names()
   check_declared_names()
   check_brackets()
+  check_growing_state(_ => "(", "[", ["", "(", "[", ")", "]"], brackets.empty(), brackets.scan)
+  check_growing_state(
+    index => "name{index / 2} @name{index}\n",
+    "@other\n",
+    ["", "@", "\n", " ", "1"],
+    declared_names.no_names(),
+    declared_names.scan,
+  )
 }
