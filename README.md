@@ -90,11 +90,85 @@ A scanner takes a state and a cursor, consumes at least one character, and retur
 | `mark_end()` | Ends the token here, so that what's consumed afterwards is only lookahead. |
 
 - **Pass the same scanner to every call on a document.** relex can't tell if you don't. To change languages or settings, make a new document.
-- **Equal states have to scan alike,** or old tokens are kept where a full scan would give others. `==` ignores the order of a Map or a Set, the sign of a float's zero, and whatever your own `==` leaves out. So if the order matters, as for open tags, keep it in a List. Likewise, a token that's `==` to the old one may be left out of a change.
-- **Keep states small,** since each token stores one. Share a large one as a `Frozen`. Leave out line numbers and other counts, or an edit will change every later state, and be rescanned to the end.
+- **Equal states have to scan alike,** or old tokens are kept where a full scan would give others. `==` ignores the order of a Map or a Set, the sign of a float's zero, and whatever your own `==` leaves out. So if the order matters, keep it in a List, or for open tags in a stack like the one below. Likewise, a token that's `==` to the old one may be left out of a change.
+- **Keep states small,** or else write them as the next section shows. Leave out line numbers and other counts, or an edit will change every later state, and be rescanned to the end.
+
+## When a scanner has a lot to remember
+Each token stores a state, and an edit compares two states with `==` at every old boundary that it reaches beyond its end. So **a state costs one copy for each token scanned, and up to one comparison for each token rescanned.** A `Frozen` only makes the copy cheap. `==` still reads all that's inside, even if both sides share it, and with 10,000 names there an edit can take minutes. Tokens are compared too, so keep large values out of them.
+
+`==` also recurses once for each level of a nested state. Built as JavaScript, that ends the program with "stopped: Depth", somewhere between 7,000 and 10,000 levels in node 22, and a browser may allow far fewer.
+
+Written in the three ways below, a scanner's edits take a few full scans at most, in every build, and its comparisons never recurse.
+
+**A fixed table** doesn't belong in the state. Pass it to the scanner from a closure, and use the same table in every call. demo/fixed_names.stet has such a scanner.
+
+```stet
+document.replace(0, 0, "/*", (state, edit cursor) => scan(names, state, edit cursor))
+```
+
+**A stack** needs its own `==`, which compares only a digest. Use `Frozen<Stack>` as the state, start with `empty()`, and pop by returning the stack below. demo/brackets.stet has the whole scanner.
+
+```stet
+import sha256 { sha256 }
+
+// The top is the bracket that's expected next, and the stack below it. The digest stands for the
+// whole stack.
+type Stack { top: (Char, Frozen<Stack>)? = none, digest: [u8; 32] = [0; 32] }
+
+Stack is Equal {
+  fn equals(self, other: Self) -> Bool { @digest == other.digest }
+}
+
+fn empty() -> Frozen<Stack> { Frozen.of(Stack {}) }
+
+fn push(below: Frozen<Stack>, closer: Char) -> Frozen<Stack> {
+  Frozen.of(Stack { top: (closer, below), digest: sha256(concat([below.digest, "{closer}"])) })
+}
+```
+
+The digest has to cover all that the scanner can read from the state. Keep it as strong as SHA-256, since two states with the same digest are taken to scan alike. The depth alone, or a short hash, would leave stale tokens.
+
+**Names that the text declares** are compared in the same way. Use `Frozen<Names>` as the state, start with `no_names()`, and call `declare` at each declaration. An edit that changes a declaration is rescanned to the end. demo/declared_names.stet has the whole scanner.
+
+```stet
+// Each set is over twice as large as the next, so there are few of them. The digest stands for all
+// the declarations so far.
+type Names { sets: List<Frozen<Set<Text>>> = [], digest: [u8; 32] = [0; 32] }
+
+Names is Equal {
+  fn equals(self, other: Self) -> Bool { @digest == other.digest }
+}
+
+fn no_names() -> Frozen<Names> { Frozen.of(Names {}) }
+
+fn Names.has(self, word: Str) -> Bool { @sets.any(set => set.has(word)) }
+
+// It shares the larger sets, since copying every name for each declaration would take minutes.
+fn declare(names: Names, line: Str) -> Frozen<Names> {
+  var sets = copy names.sets, added = Set<Text>()
+  for name in line.words() { added.add(name) }
+  while sets.last() is some(last) and last.size <= 2 * added.size {
+    added.add_all(last)
+    sets.pop()
+  }
+
+  sets.push(Frozen.of(added))
+  Frozen.of(Names { sets, digest: sha256(concat([names.digest, line])) })
+}
+```
+
+If there's more to remember, such as whether a comment is open, put it beside the `Frozen` in a small `data` record.
+
+| Scanner | Edit | In a native build | A full scan |
+|-|-|-|-|
+| 10,000 fixed names | Opening a comment at the top of 10 MB | 130 ms | 130 ms |
+| 10,000 fixed names | 100,000 renames in 10 MB | 170 ms | 130 ms |
+| 10,000 declared names | Changing one at the top of 10 MB | 420 ms | 190 ms |
+| 10,000 declared names | 100,000 renames in 10 MB | 190 ms | 190 ms |
+| A stack | Typing `(` before 30,000 nested pairs | 7 ms | 5 ms |
 
 ## Speed
-An edit costs the rescanning, plus the distance from the last edit, since the text and the tokens are kept in gap buffers. The script build has one more cost, which is given below. Opening a comment may rescan to the end. A token that looked far ahead, such as an unclosed quote, makes each edit in its view rescan from that token. The token at an edit's end is also rescanned if it asked `is_at_line_start` before consuming anything, and the edit changed the answer.
+An edit costs the rescanning, with its copies and comparisons of states, plus the distance from the last edit, since the text and the tokens are kept in gap buffers. Built as JavaScript, it has one more cost, which is given below. Opening a comment may rescan to the end. A token that looked far ahead, such as an unclosed quote, makes each edit in its view rescan from that token. The token at an edit's end is also rescanned if it asked `is_at_line_start` before consuming anything, and the edit changed the answer.
 
 `replace_many` also costs a sort of its edits, and the distance from the first to the last. Applying a `Change` or a whole `Revision` costs one pass over your list, from the first changed token on.
 
@@ -103,15 +177,15 @@ A cursor call doesn't get slower as a token or a line gets longer. `peek(ahead)`
 test/large.stet uses 10 MB of text with 4.6 million tokens. A full scan takes about 200 ms, a keystroke under 1 µs, and an edit at a random place about 7 ms. The first jump across half of the text takes about 85 ms. Making 100,000 shuffled edits in one call, and updating a list of spans, takes two or three times as long as a full scan. A keystroke at three nearby carets takes a few µs.
 
 ### In a browser
-**Build an editor as Wasm.** In the script build (`--js` or `--lib js`), which a web page gets by default, each call of `replace` or `replace_many` also copies the whole text a few times. That's because a scanner is lent the text as one string, and JavaScript can't change a string in place. These times are from release builds, in node 22:
+**Build an editor as Wasm.** Built as JavaScript (`--js` or `--lib js`), which a web page gets by default, each call of `replace` or `replace_many` also copies the whole text a few times. That's because a scanner is lent the text as one string, and JavaScript can't change a string in place. These times are from release builds, in node 22:
 
-| Text | A keystroke, as a script | A keystroke, as Wasm | A full scan, as a script | A full scan, as Wasm |
+| Text | A keystroke, as JavaScript | A keystroke, as Wasm | A full scan, as JavaScript | A full scan, as Wasm |
 |-|-|-|-|-|
 | 100 KB | 0.2 ms | under 0.01 ms | 45 ms | 7 ms |
 | 1 MB | 4.5 ms | under 0.01 ms | 210 ms | 40 ms |
 | 10 MB | 42 ms | under 0.01 ms | 1.7 s | 280 ms |
 
-That cost is for each call, and not for each edit. So pass many edits to one `replace_many`, which takes a few full scans at most in every build. As a script, renaming a word on each of the 24,000 lines of 1 MB takes under two.
+That cost is for each call, and not for each edit. So pass many edits to one `replace_many`, which takes a few full scans at most in every build. As JavaScript, renaming a word on each of the 24,000 lines of 1 MB takes under two.
 
 ## What's proved
 The proofs use Int for your tokens and states. So they don't cover values that are `==` and yet differ, as can happen with a Map, a Set, a float or an `==` of your own. They assume that you pass the same scanner to every call. They say nothing about speed, and except for the cursor's calls, they don't rule out a panic. Nor do they rule out a scanner that loops forever.
@@ -153,7 +227,8 @@ In those five proofs, a scanner is a script: any series of cursor calls in which
 - tests/long_tokens.tests checks that no cursor call slows down in a token of 1 MB, and that peeks share their work.
 - test/large.stet checks that typing in a large text is far cheaper than scanning it, at one caret or three, or with a scanner that asks about line starts at every token, even in one line of 10 MB. It also checks that 100,000 edits in one call take under 20 full scans, which leaves room for a busy machine.
 - test/many_edits.stet checks the same limit for drawn lists of edits of many shapes, and for undoing them and having them refused.
-- test/other_builds.sh runs that as a script and as Wasm, and test/large.stet as Wasm.
+- test/large_states.stet times the three scanners that have a lot to remember, and compares their tokens with a full scan. Its edits are those in the table, drawn ones, and ones inside 40,000 brackets or among 40,000 declarations. Tests in demo/ compare the stack and the declared names with scanners that keep a plain List.
+- Those three scripts also run as Wasm, and the last two as JavaScript.
 - Other tests cover the failures' messages and the demos.
 
 ## What's checked at run time

@@ -2,24 +2,16 @@
 import relex { Cursor }
 
 pub type Kind = known | word | comment | other
-pub data State { names: Frozen<Set<Text>>, is_in_comment: Bool }
 
-pub fn start() -> State {
-  names = Set.of(List.filled_by(10_000, index => "name{index}"))
-  State { names: Frozen.of(names), is_in_comment: false }
-}
-
-pub fn scan(state: State, edit cursor: Cursor) -> (Kind, State) {
-  if state.is_in_comment or cursor.eat("/*") {
-    return (:comment, State { ..state, is_in_comment: scan_comment(edit cursor) })
-  }
-
+// The table stays out of the state, so an edit never compares it.
+pub fn scan(names: Set<Text>, is_in_comment: Bool, edit cursor: Cursor) -> (Kind, Bool) {
+  if is_in_comment or cursor.eat("/*") { return (:comment, scan_comment(edit cursor)) }
   if cursor.eat_while(char => char is 'a'..='z' | '0'..='9') {
-    return (if state.names.has(cursor.consumed()) { :known } else { :word }, state)
+    return (if names.has(cursor.consumed()) { :known } else { :word }, false)
   }
 
   cursor.next()
-  (:other, state)
+  (:other, false)
 }
 
 // Consumes one line of a comment, and returns whether the comment goes on.

@@ -1,5 +1,4 @@
 // Checks that scanners with much to remember are fast, when they're written as README.md advises.
-// other_builds.sh runs it too.
 import random
 import relex { Change, Document, Edit, Scanner, Span }
 import ../demo/brackets
@@ -55,13 +54,12 @@ fn renames(from: Int) -> List<Edit> {
   })
 }
 
-fn check_fixed_names() {
+fn check_fixed_names(scanner: Scanner<fixed_names.Kind, Bool>) {
   text = line.repeat(line_count)
-  state = fixed_names.start()
-  opened = check("opening a comment", text, typing(0, "/*"), state, fixed_names.scan)[0].inserted
+  opened = check("opening a comment", text, typing(0, "/*"), false, scanner)[0].inserted
   expect_that(opened.size == line_count and opened.all(span => span.token == :comment))
 
-  renamed = check("100,000 renames", text, renames(0), state, fixed_names.scan)
+  renamed = check("100,000 renames", text, renames(0), false, scanner)
   expect_that(renamed.count(change => change.inserted[0].token == :known) == 10_000)
 }
 
@@ -72,13 +70,20 @@ fn check_declared_names() {
   changes = check("changing a name", text, typing(heading.size, "x"), state, declared_names.scan)
   span = Span { token: declared_names.Kind.declaration, start: 0, end: heading.size + 1 }
   expect_that(changes == [Change { first: 0, removed: 1, inserted: [span], shift: 1 }])
+
+  renamed = check("100,000 renames", text, renames(heading.size + 1), state, declared_names.scan)
+  expect_that(renamed.count(change => change.inserted[0].token == :declared) == 10_000)
 }
 
 fn nested(depth: Size, inside: Str) -> Text { "(".repeat(depth) + inside + ")".repeat(depth) }
 
 fn check_brackets() {
-  var document = open(nested(30_000, ""), brackets.empty(), brackets.scan)
-  _ = within_limit("opening a bracket before 30,000", 1s, () => {
+  var document = open("", brackets.empty(), brackets.scan)
+  full_scan = timed("a full scan", 1, _ => {
+    document = open(nested(30_000, ""), brackets.empty(), brackets.scan)
+  })
+
+  _ = within_limit("  opening a bracket before 30,000", limit_for(full_scan), () => {
     document.replace(0, 0, "(", brackets.scan) catch e { panic("{e}") }
   })
 
@@ -144,7 +149,8 @@ fn check_growing_state<Token: Owned + Copy + Equal, State: Owned + Copy + Equal>
 
 fn main() {
   check_deep_edit()
-  check_fixed_names()
+  names = Set.of(List.filled_by(10_000, index => "name{index}"))
+  check_fixed_names((state, edit cursor) => fixed_names.scan(names, state, edit cursor))
   check_declared_names()
   check_brackets()
   check_growing_state(_ => "(", "[", ["", "(", "[", ")", "]"], brackets.empty(), brackets.scan)

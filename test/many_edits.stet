@@ -1,4 +1,4 @@
-// Checks that one call of many edits takes only a few full scans. other_builds.sh runs it too.
+// Checks that one call of many edits takes only a few full scans.
 import random
 import relex { Cursor, Edit }
 import ./workload { Kind, line, open, replace_many, scan, timed, within_limit }

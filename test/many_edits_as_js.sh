@@ -1,0 +1,3 @@
+#!/bin/sh
+# In JavaScript every write to a text copies it, so many edits can be slow in that build alone.
+exec stet run test/many_edits.stet --js
