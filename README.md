@@ -92,6 +92,7 @@ A scanner takes a state and a cursor, consumes at least one character, and retur
 - **Pass the same scanner to every call on a document.** relex can't tell if you don't. To change languages or settings, make a new document.
 - **Equal states have to scan alike,** or old tokens are kept where a full scan would give others. `==` ignores the order of a Map or a Set, the sign of a float's zero, and whatever your own `==` leaves out. So if the order matters, keep it in a List, or for open tags in a stack like the one below. Likewise, a token that's `==` to the old one may be left out of a change.
 - **Keep states small,** or else write them as the next section shows. Leave out line numbers and other counts, or an edit will change every later state, and be rescanned to the end.
+- **A state has to be equal to itself,** or every edit is rescanned to the end. One that holds a NaN isn't, so use an optional for a missing number.
 
 ## When a scanner has a lot to remember
 Each token stores a state, and an edit compares two states with `==` at every old boundary that it reaches beyond its end. So **a state costs one copy for each token scanned, and up to one comparison for each token rescanned.** A `Frozen` only makes the copy cheap. `==` still reads all that's inside, even if both sides share it, and with 10,000 names there an edit can take minutes. Tokens are compared too, so keep large values out of them.
@@ -223,7 +224,7 @@ In those five proofs, a scanner is a script: any series of cursor calls in which
 - test/misuse.sh checks that the compiler refuses those scanners, and that the cursor has no public field, and no call that the proof leaves out.
 - tests/model.tests makes up edits and scanners, which use every cursor call, and compares each result with a plain full scan. Beyond what's proved, it checks that no call on a document panics, and which reason `replace` gives for an invalid edit. For `replace_many`, it checks where each rescan starts and stops, and that each gives one change, which has every edited token and is trimmed as `replace` would trim it. That the scanner only ever sees the finished text, and its line starts, is tested by its tokens and stalls. Its tokens have their own `==`, and one of its `eat_while` tests keeps a count.
 - tests/line_starts.tests has examples of `is_at_line_start`, and of edits that change its answer.
-- tests/own_types.tests has tokens and states that hold a Text, a float, a List and a Set, and a scanner that makes documents of its own.
+- tests/own_types.tests has tokens and states that hold a Text, a float, a List and a Set, and a scanner that makes documents of its own. It also checks that a NaN in the state has an edit rescanned to the end.
 - tests/long_tokens.tests checks that no cursor call slows down in a token of 1 MB, and that peeks share their work.
 - test/large.stet checks that typing in a large text is far cheaper than scanning it, at one caret or three, or with a scanner that asks about line starts at every token, even in one line of 10 MB. It also checks that 100,000 edits in one call take under 20 full scans, which leaves room for a busy machine.
 - test/many_edits.stet checks the same limit for drawn lists of edits of many shapes, and for undoing them and having them refused.

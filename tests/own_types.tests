@@ -77,3 +77,19 @@ test "a state that keeps its order in a List sees two tags swapped" {
   document.replace(0, 2, "BA", scan)
   expect document.get(2)?.token == Tag.innermost('A')
 }
+
+test "a state that isn't equal to itself is rescanned to the end" {
+  (initial_state, rescanned) = each((0.0, 1), (0.0 / 0.0, 4))
+  var document = Document<Bool, F64>.new("abcd", initial_state, (state, edit cursor) => {
+    cursor.next()
+    (false, state)
+  })
+
+  // These tokens differ from the old ones, so the change has all that were scanned.
+  change = document.replace(0, 1, "x", (state, edit cursor) => {
+    cursor.next()
+    (true, state)
+  })
+
+  expect change.inserted.size == rescanned
+}
