@@ -30,3 +30,30 @@ test "the passages are the same however the blank lines are written" {
   text = blank_line.repeat(each(0..=2)) + body + gap.repeat(each(0, 1))
   expect passages(text) == [:scene_heading, :speech, :action, :speech]
 }
+
+// Returns what the checker prints for a whole script.
+fn report(text: Str) -> List<Text> {
+  document = Document<Token, Bool>.new(text, false, scan)
+  var stdout = FakeStdout.new()
+  with Console = edit stdout { check_passages(document, document.spans()) }
+  stdout.out.utf8_lossy().lines().map(line => copy line.trim())
+}
+
+test "sentences that aren't in capitals are action, in any alphabet" {
+  expect report("INT. KITCHEN\n\nADA\n\nЧайник кипит.\n\n水开了。\n\nThe kettle boils.\n") == [
+    "scene_heading at 0: fine",
+    "speech at 14: nothing is said",
+    "action at 19: fine",
+    "action at 45: fine",
+    "action at 59: fine",
+  ]
+}
+
+test "a name in capitals starts a speech in any alphabet, and a number doesn't" {
+  expect report("INT. KITCHEN\n\nАДА\nЧай?\n\nJOSÉ\n\n1984.\n") == [
+    "scene_heading at 0: fine",
+    "speech at 14: fine",
+    "speech at 30: nothing is said",
+    "action at 37: fine",
+  ]
+}
