@@ -57,3 +57,26 @@ test "a name in capitals starts a speech in any alphabet, and a number doesn't" 
     "action at 37: fine",
   ]
 }
+
+type Letter = capital | small | neither
+
+// Each line of samples is of one kind, from several alphabets. ª and Ⅷ have a case in some of
+// Unicode's tables, but aren't capital or small letters.
+table samples(letter: Letter) -> Str {
+  :capital => "AZÉẞЖΩԱ𐐀"
+  :small   => "azéßжωա𐐨"
+  :neither => "7 .(水あשع\u{301}🙂ªⅧ"
+}
+
+test "a speech's first line has a capital letter and no small one" (picks: [(Letter, u8)]) {
+  var first_line = "-"
+  for (letter, pick) in picks {
+    chars = samples(letter).char_list()
+    first_line.push_char(chars[Int(pick) % chars.size])
+  }
+
+  letters = picks.map(((letter, _)) => letter)
+  is_speech = letters.has(:capital) and not letters.has(:small)
+  second_line = each("", "\nTea?", "\nTEA?")
+  expect passages(first_line + second_line) == [if is_speech { :speech } else { :action }]
+}
