@@ -19,3 +19,4 @@
 - A range that's invalid in several ways is reported as reversed first, then as outside the text.
 - An edit that leaves the text as it was is still an edit, and reports any token that it reaches into.
 - An edit's ends have to be between characters, but may split a CR LF or a grapheme.
+- In the screenplay demo, capital and small letters are Unicode's categories Lu and Ll. So ª and Ⅷ are neither, and `Mª JOSÉ` starts a speech.

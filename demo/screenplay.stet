@@ -1,5 +1,6 @@
 // A screenplay checker. Each token is a passage, and only those that change are checked again.
 import relex { Cursor, Document, Span }
+import unicode
 
 type Passage = scene_heading | action | speech
 
@@ -12,7 +13,7 @@ fn scan(was_in_scene: Bool, edit cursor: Cursor) -> (Token, Bool) {
   first_line = cursor.consumed().trim()
   passage: Passage = if first_line.starts_with("INT.") or first_line.starts_with("EXT.") {
     :scene_heading
-  } else if not first_line.is_empty() and first_line == first_line.upper_ascii() {
+  } else if is_in_capitals(first_line) {
     :speech
   } else {
     :action
@@ -21,6 +22,11 @@ fn scan(was_in_scene: Bool, edit cursor: Cursor) -> (Token, Bool) {
   finish_passage(edit cursor)
   is_in_scene = was_in_scene or passage == :scene_heading
   (Token { passage, is_in_scene }, is_in_scene)
+}
+
+fn is_in_capitals(line: Str) -> Bool {
+  categories = line.char_list().map(unicode.category)
+  categories.has(:uppercase_letter) and not categories.has(:lowercase_letter)
 }
 
 // From the end of a line, consumes the rest of its passage, and all the blank lines after that.
