@@ -80,3 +80,8 @@ test "a speech's first line has a capital letter and no small one" (picks: [(Let
   second_line = each("", "\nTea?", "\nTEA?")
   expect passages(first_line + second_line) == [if is_speech { :speech } else { :action }]
 }
+
+test "the first scene heading is found after a byte order mark" {
+  expect report("\u{feff}INT. KITCHEN\n\nADA\n\nThe kettle boils.\n")
+    == ["scene_heading at 0: fine", "speech at 17: nothing is said", "action at 22: fine"]
+}
