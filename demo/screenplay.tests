@@ -85,3 +85,24 @@ test "the first scene heading is found after a byte order mark" {
   expect report("\u{feff}INT. KITCHEN\n\nADA\n\nThe kettle boils.\n")
     == ["scene_heading at 0: fine", "speech at 17: nothing is said", "action at 22: fine"]
 }
+
+type Piece = Size where it < 8
+
+const pieces: List<Text> = ["INT. A", "EXT. B", "ADA", "Tea?", "\n", "\n\n", "\r\n", " "]
+
+test "typing a byte order mark at the start only lengthens the first passage" (picks: [Piece]) {
+  text = picks.map(pick => pieces[pick]).join("") + "."
+  var document = Document<Token, Bool>.new(text, false, scan)
+  expected = document.spans().map(span => (span.token, Int(span.end)))
+  document.replace(0, 0, "\u{feff}", scan)
+  expect document.spans().map(span => (span.token, span.end - 3)) == expected
+}
+
+test "U+FEFF is only a byte order mark at the very start" {
+  before = each("\u{feff}", " ", "A title\n\n", "EXT. YARD\n\n")
+  expect passages(before + "\u{feff}INT. KITCHEN\n").last() == Passage.speech
+}
+
+test "a file that has only a byte order mark has no problem" {
+  expect report("\u{feff}") == ["action at 0: fine"]
+}
