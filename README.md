@@ -30,7 +30,7 @@ fn main() {
 }
 ```
 
-demo/highlight.stet is an editor's highlighter, and demo/screenplay.stet rechecks only the passages that changed. Apart from scene headings, it takes a passage for a speech exactly when its first line has a capital letter and no small one, in any alphabet. So names without capitals, as in Chinese or Arabic, aren't recognised.
+demo/highlight.stet is an editor's highlighter, and demo/screenplay.stet rechecks only the passages that changed. Apart from scene headings, it takes a passage for a speech exactly when its first line has a capital letter and no small one, in any alphabet. So names without capitals, as in Chinese or Arabic, aren't recognised. It ignores a byte order mark at the start, whose three bytes belong to the first passage.
 
 ## Documents
 Positions count UTF-8 bytes, and a range doesn't include its end. A `Span` is a `token` with its `start` and `end`.

@@ -4,13 +4,19 @@ import unicode
 
 type Passage = scene_heading | action | speech
 
-// The state says whether a scene has begun, and each token keeps that for the checker.
+// The state says how far the script has got. Each token keeps whether a scene has begun, for the
+// checker.
+type Place = at_start | before_scenes | in_scene
 data Token { passage: Passage, is_in_scene: Bool }
 
-fn scan(was_in_scene: Bool, edit cursor: Cursor) -> (Token, Bool) {
+const byte_order_mark = "\u{feff}"
+
+fn scan(place: Place, edit cursor: Cursor) -> (Token, Place) {
+  if place == :at_start { cursor.eat(byte_order_mark) }
+  mark_size = cursor.consumed().size
   cursor.eat_while(char => char.is_space())  // The script may begin with blank lines.
   cursor.eat_while(char => char != '\n')
-  first_line = cursor.consumed().trim()
+  first_line = cursor.consumed()[mark_size..].trim()
   passage: Passage = if first_line.starts_with("INT.") or first_line.starts_with("EXT.") {
     :scene_heading
   } else if is_in_capitals(first_line) {
@@ -20,8 +26,8 @@ fn scan(was_in_scene: Bool, edit cursor: Cursor) -> (Token, Bool) {
   }
 
   finish_passage(edit cursor)
-  is_in_scene = was_in_scene or passage == :scene_heading
-  (Token { passage, is_in_scene }, is_in_scene)
+  is_in_scene = place == :in_scene or passage == :scene_heading
+  (Token { passage, is_in_scene }, if is_in_scene { :in_scene } else { :before_scenes })
 }
 
 fn is_in_capitals(line: Str) -> Bool {
@@ -43,12 +49,13 @@ fn finish_passage(edit cursor: Cursor) {
 fn problem(token: Token, text: Str) -> Str? {
   from constants
 
+  if text == byte_order_mark { return none }  // The script is empty.
   if not token.is_in_scene { return "it comes before any scene heading" }
   if token.passage == :speech and not text.trim().contains("\n") { return "nothing is said" }
   none
 }
 
-fn check_passages(document: Document<Token, Bool>, spans: [Span<Token>]) {
+fn check_passages(document: Document<Token, Place>, spans: [Span<Token>]) {
   for span in spans {
     text = document.slice(span.start, span.end)
     Console.print("  {span.token.passage} at {span.start}: {problem(span.token, text) else "fine"}")
@@ -57,7 +64,7 @@ fn check_passages(document: Document<Token, Bool>, spans: [Span<Token>]) {
 
 fn main() {
   text = "INT. KITCHEN\n\nADA\n\nThe kettle boils.\n"
-  var document = Document<Token, Bool>.new(text, false, scan)
+  var document = Document<Token, Place>.new(text, :at_start, scan)
   Console.print("The whole script:")
   check_passages(document, document.spans())
 

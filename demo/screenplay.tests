@@ -15,7 +15,7 @@ test "only the edited speech is checked again" {
 }
 
 fn passages(text: Str) -> List<Passage> {
-  Document<Token, Bool>.new(text, false, scan).spans().map(span => span.token.passage)
+  Document<Token, Place>.new(text, :at_start, scan).spans().map(span => span.token.passage)
 }
 
 test "a scene heading is found after two blank lines" {
@@ -33,7 +33,7 @@ test "the passages are the same however the blank lines are written" {
 
 // Returns what the checker prints for a whole script.
 fn report(text: Str) -> List<Text> {
-  document = Document<Token, Bool>.new(text, false, scan)
+  document = Document<Token, Place>.new(text, :at_start, scan)
   var stdout = FakeStdout.new()
   with Console = edit stdout { check_passages(document, document.spans()) }
   stdout.out.utf8_lossy().lines().map(line => copy line.trim())
@@ -92,7 +92,7 @@ const pieces: List<Text> = ["INT. A", "EXT. B", "ADA", "Tea?", "\n", "\n\n", "\r
 
 test "typing a byte order mark at the start only lengthens the first passage" (picks: [Piece]) {
   text = picks.map(pick => pieces[pick]).join("") + "."
-  var document = Document<Token, Bool>.new(text, false, scan)
+  var document = Document<Token, Place>.new(text, :at_start, scan)
   expected = document.spans().map(span => (span.token, Int(span.end)))
   document.replace(0, 0, "\u{feff}", scan)
   expect document.spans().map(span => (span.token, span.end - 3)) == expected
