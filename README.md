@@ -228,7 +228,7 @@ In those five proofs, a scanner is a script: any series of cursor calls in which
 - tests/long_tokens.tests checks that no cursor call slows down in a token of 1 MB, and that peeks share their work.
 - test/large.stet checks that typing in a large text is far cheaper than scanning it, at one caret or three, or with a scanner that asks about line starts at every token, even in one line of 10 MB. It also checks that 100,000 edits in one call take under 20 full scans, which leaves room for a busy machine.
 - test/many_edits.stet checks the same limit for drawn lists of edits of many shapes, and for undoing them and having them refused.
-- test/large_states.stet times the three scanners that have a lot to remember, and compares their tokens with a full scan. Its edits are those in the table, drawn ones, and ones inside 40,000 brackets or among 40,000 declarations. Tests in demo/ compare the stack and the declared names with scanners that keep a plain List.
+- test/large_states.sh times the three scanners that have a lot to remember, and compares their tokens with a full scan. Its edits are those in the table, drawn ones, and ones inside 40,000 brackets or among 40,000 declarations. The proofs don't cover the two that have their own `==`. Tests in demo/ compare the stack and the declared names with scanners that keep a plain List.
 - Those three scripts also run as Wasm, and the last two as JavaScript.
 - Other tests cover the failures' messages and the demos.
 

@@ -1,10 +1,11 @@
 // Checks that scanners with much to remember are fast, when they're written as README.md advises.
+// large_states.sh runs it.
 import random
 import relex { Change, Document, Edit, Scanner, Span }
-import ../demo/brackets
-import ../demo/declared_names
-import ../demo/fixed_names
-import ./workload { line, timed, within_limit }
+import /demo/brackets
+import /demo/declared_names
+import /demo/fixed_names
+import /test/workload { line, timed, within_limit }
 
 const line_count = 240_000
 
