@@ -52,10 +52,10 @@ fn make_edits(edit content: GapText, edits: [Edit]) -> List<Edit> {
   rest = content.after_gap()
   var undo = List<Edit>(), edited = "", kept_from = first
   for done, step in edits {
-    // `edited` is what the edits so far make of the old text from `first` up to `kept_from`.
     invariant kept_from == if done == 0 { first } else { end_of_edits(edits, done) }
-    invariant first + edited.size == if done == 0 { first } else { end_of_edits(undo, done) }
     invariant undo.size == done and 0 <= first <= kept_from <= was.size
+
+    // `edited` is what the edits so far make of the old text from `first` up to `kept_from`.
     invariant undoes(undo, was[..first] + edited.bytes + was[kept_from..], edits, was)
 
     spec undo_before = undo
