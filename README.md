@@ -186,7 +186,7 @@ test/large.stet uses 10 MB of text with 4.6 million tokens. A full scan takes ab
 | 1 MB | 4.5 ms | under 0.01 ms | 210 ms | 40 ms |
 | 10 MB | 42 ms | under 0.01 ms | 1.7 s | 280 ms |
 
-That cost is for each call, and not for each edit. So pass many edits to one `replace_many`, which takes a few full scans at most in every build. As JavaScript, renaming a word on each of the 24,000 lines of 1 MB takes under two.
+That cost is for each call, and not for each edit. So pass many edits to one `replace_many`, which takes a few full scans at most in every build. As JavaScript, renaming a word on each of the 24,000 lines of 1 MB takes about 0.4 s.
 
 ## What's proved
 The proofs use Int for your tokens and states. So they don't cover values that are `==` and yet differ, as can happen with a Map, a Set, a float or an `==` of your own. They assume that you pass the same scanner to every call. They say nothing about speed, and except for the cursor's calls, they don't rule out a panic. Nor do they rule out a scanner that loops forever.
