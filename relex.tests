@@ -1,3 +1,5 @@
+import ./tests/helpers { at }
+
 // Each character is a token, so a rescan can stop anywhere.
 fn scan_char(state: Int, edit cursor: Cursor) -> (Int, Int) {
   cursor.next()
@@ -22,8 +24,6 @@ test "a rescan stops short of an edit that it doesn't reach" {
 test "a rescan takes in an edit whose start it reaches exactly" {
   expect rescan_with_second_edit_at(1) is Rescan { kept_from: 2, next_edit: 2, .. }
 }
-
-fn at(start: Int, end: Int, text: Str = "") -> Edit { Edit { start, end, text } }
 
 test "text order is by start, then end, then place in the list" {
   expect text_order([at(3, 3), at(1, 3), at(1, 1, "y"), at(1, 1, "x")]) == [2, 3, 1, 0]

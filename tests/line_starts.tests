@@ -1,13 +1,7 @@
-import relex { Change, Cursor, Document, Edit, Span, Stalled }
+import relex { Change, Cursor, Document, Stalled }
+import ./helpers { Watched, at, span }
 
 type Kind = heading | word | other | yes | no
-
-// `==` ignores `is_rescanned`, so the package can't see it.
-type Token { kind: Kind, is_rescanned: Bool = false }
-
-Token is Equal {
-  fn equals(self, other: Self) -> Bool { @kind == other.kind }
-}
 
 type Language = headings | stalls_at_heading | asks_afterwards
 
@@ -27,27 +21,13 @@ fn Language.scan_kind(self, edit cursor: Cursor) -> Kind {
   :other
 }
 
-fn Language.scan(self, is_rescanned: Bool, state: Int, edit cursor: Cursor) -> (Token, Int) {
-  (Token { kind: @scan_kind(edit cursor), is_rescanned }, state)
+fn Language.scan(self, state: Int, edit cursor: Cursor) -> (Kind, Int) {
+  (@scan_kind(edit cursor), state)
 }
 
-fn open(text: Str, language: Language = :headings) -> Document<Token, Int> {
-  Document.new(text, 0, (state, edit cursor) => language.scan(false, state, edit cursor))
+fn open(text: Str, language: Language = :headings) -> Watched<Kind, Int> {
+  Watched.new(text, 0, Language.scan(language, _, _))
 }
-
-fn rescan(state: Int, edit cursor: Cursor) -> (Token, Int) {
-  Language.headings.scan(true, state, edit cursor)
-}
-
-fn span(kind: Kind, start: Size, end: Size) -> Span<Token> {
-  Span { token: Token { kind }, start, end }
-}
-
-fn rescanned(document: Document<Token, Int>) -> List<Span<Token>> {
-  document.spans().filter(found => found.token.is_rescanned)
-}
-
-fn at(start: Int, end: Int, text: Str = "") -> Edit { Edit { start, end, text } }
 
 test "a line starts at the start of the text, and after a line feed" {
   expect open("#a\nb#c\n#d").spans() == [
@@ -100,14 +80,14 @@ test "the answer follows what was consumed, and not a mark or a peek" {
 
 test "the token at an edit's end isn't scanned if its answer stands" {
   var document = open("ab\n#cd\nef")
-  expect document.replace(5, 6, "xyz", rescan)
+  expect document.replace(5, 6, "xyz")
     == Change { first: 2, removed: 1, inserted: [span(:heading, 3, 8)], shift: 2 }
-  expect rescanned(document) == [span(:heading, 3, 8)]
+  expect document.rescanned() == [span(:heading, 3, 8)]
 }
 
 test "each of several edits gets the answer for its own place" {
   var document = open("ab cd\nef gh")
-  revision = document.replace_many([at(6, 6, "#"), at(3, 3, "#")], rescan)
+  revision = document.replace_many([at(6, 6, "#"), at(3, 3, "#")])
   expect document.text() == "ab #cd\n#ef gh"
   expect revision.changes == [
     Change { first: 2, removed: 0, inserted: [span(:other, 3, 4)], shift: 1 },
@@ -118,52 +98,49 @@ test "each of several edits gets the answer for its own place" {
 test "asking looks at nothing ahead" {
   var document = open("a\nb", :asks_afterwards)
   expect document.spans() == [span(:no, 0, 1), span(:yes, 1, 2), span(:no, 2, 3)]
-  scanner = Language.scan(:asks_afterwards, true, _, _)
-  document.replace(2, 3, "c", scanner)
-  expect rescanned(document) == [span(:no, 2, 3)]
+  document.replace(2, 3, "c")
+  expect document.rescanned() == [span(:no, 2, 3)]
 }
 
 test "a token that only asks after consuming doesn't depend on what's before it" {
   var document = open("a\nb", :asks_afterwards)
-  scanner = Language.scan(:asks_afterwards, true, _, _)
-  document.replace(1, 2, "c", scanner)
-  expect rescanned(document) == [span(:no, 1, 2)]
+  document.replace(1, 2, "c")
+  expect document.rescanned() == [span(:no, 1, 2)]
 }
 
 test "the token at an edit's end is scanned if it comes to start a line" {
   var document = open(" #a\nb")
-  expect document.replace(0, 1, "\n", rescan) == Change {
+  expect document.replace(0, 1, "\n") == Change {
     first: 0,
     removed: 3,
     inserted: [span(:other, 0, 1), span(:heading, 1, 3)],
     shift: 0,
   }
 
-  expect rescanned(document) == [span(:other, 0, 1), span(:heading, 1, 3)]
+  expect document.rescanned() == [span(:other, 0, 1), span(:heading, 1, 3)]
 }
 
 test "the token at an edit's end is scanned if it comes to start the text" {
   var document = open(" #a\nb")
-  document.replace(0, 1, "", rescan)
-  expect rescanned(document) == [span(:heading, 0, 2)]
+  document.replace(0, 1, "")
+  expect document.rescanned() == [span(:heading, 0, 2)]
 }
 
 test "the token at an edit's end is scanned if it no longer starts a line" {
   var document = open(" \n#a\nb")
-  document.replace(1, 2, "", rescan)
-  expect rescanned(document) == [span(:other, 1, 2), span(:word, 2, 3)]
+  document.replace(1, 2, "")
+  expect document.rescanned() == [span(:other, 1, 2), span(:word, 2, 3)]
 }
 
 test "a token that gets another answer and comes out the same is left out of the change" {
   var document = open(" \nab")
-  expect document.replace(1, 2, "", rescan)
-    == Change { first: 1, removed: 1, inserted: [], shift: -1 }
-  expect rescanned(document) == [span(:word, 1, 3)]
+  expect document.replace(1, 2, "") == Change { first: 1, removed: 1, inserted: [], shift: -1 }
+  expect document.rescanned() == [span(:word, 1, 3)]
 }
 
 test "a rescan that goes on for another answer takes in the edit that it then reaches" {
   var document = open(" \n..")
-  revision = document.replace_many([at(1, 2), at(3, 4, "a")], rescan)
+  revision = document.replace_many([at(1, 2), at(3, 4, "a")])
   expect revision.changes == [
     Change { first: 1, removed: 3, inserted: [span(:other, 1, 2), span(:word, 2, 3)], shift: -1 },
   ]
@@ -171,8 +148,7 @@ test "a rescan that goes on for another answer takes in the edit that it then re
 
 test "an edit is refused if the scanner stalls on its new answer" {
   var document = open("a #b", :stalls_at_heading)
-  scanner = Language.scan(:stalls_at_heading, true, _, _)
-  expect document.replace(1, 2, "\n", scanner) fails Stalled { position: 2 }
-  expect document.replace_many([at(0, 1), at(1, 2)], scanner) fails Stalled { position: 0 }
+  expect document.replace(1, 2, "\n") fails Stalled { position: 2 }
+  expect document.replace_many([at(0, 1), at(1, 2)]) fails Stalled { position: 0 }
   expect document.text() == "a #b" and document.spans() == open("a #b").spans()
 }

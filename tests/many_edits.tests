@@ -1,53 +1,36 @@
-import relex { Change, Cursor, Document, Edit, InvalidEditAt, Overlap, Span, Stalled }
+import relex { Change, Cursor, Edit, InvalidEditAt, Overlap, Stalled }
+import ./helpers { Token, Watched, at, span }
+import ./quotes { Kind, scan }
 
-type Kind = word | quote | quoted | other
-
-// `==` ignores `is_rescanned`, so the package can't see it.
-type Token { kind: Kind, is_rescanned: Bool = false }
-
-Token is Equal {
-  fn equals(self, other: Self) -> Bool { @kind == other.kind }
+// It stalls at a "!" outside a quotation.
+fn scan_or_stall(is_quoting: Bool, edit cursor: Cursor) -> (Kind, Bool) {
+  if not is_quoting and cursor.is_at("!") { return (:other, false) }
+  scan(is_quoting, edit cursor)
 }
 
-// The README's scanner, except that it stalls at a "!" outside a quotation.
-fn scan_kind(is_quoting: Bool, edit cursor: Cursor) -> (Kind, Bool) {
-  if cursor.eat("'") { return (:quote, not is_quoting) }
-  if is_quoting {
-    cursor.eat_while(char => char != '\'')
-    return (:quoted, true)
-  }
+fn open(text: Str) -> Watched<Kind, Bool> { Watched.new(text, false, scan_or_stall) }
 
-  if cursor.eat_while(char => char is 'a'..='z') { return (:word, false) }
-  if not cursor.is_at("!") { cursor.next() }
-  (:other, false)
-}
-
-fn scan(is_rescanned: Bool, is_quoting: Bool, edit cursor: Cursor) -> (Token, Bool) {
-  (kind, next_state) = scan_kind(is_quoting, edit cursor)
-  (Token { kind, is_rescanned }, next_state)
-}
-
-fn rescan(is_quoting: Bool, edit cursor: Cursor) -> (Token, Bool) {
-  scan(true, is_quoting, edit cursor)
-}
-
-fn open(text: Str) -> Document<Token, Bool> {
-  Document.new(text, false, (state, edit cursor) => scan(false, state, edit cursor))
-}
-
-fn at(start: Int, end: Int, text: Str = "") -> Edit { Edit { start, end, text } }
-
-fn change(first: Size, removed: Size, spans: [(Kind, Size, Size)], shift: Int) -> Change<Token> {
-  inserted = spans.map(((kind, start, end)) => Span { token: Token { kind }, start, end })
+fn change(
+  first: Size,
+  removed: Size,
+  spans: [(Kind, Size, Size)],
+  shift: Int,
+) -> Change<Token<Kind>> {
+  inserted = spans.map(((kind, start, end)) => span(kind, start, end))
   Change { first, removed, inserted, shift }
 }
 
-type Outcome { text: Text, changes: List<Change<Token>>, undo: List<Edit>, scanned: List<Text> }
+type Outcome {
+  text: Text,
+  changes: List<Change<Token<Kind>>>,
+  undo: List<Edit>,
+  scanned: List<Text>,
+}
 
 // Makes the edits, and checks the tokens, the changes and the undo list against full scans.
 fn edited(text: Str, edits: [Edit]) -> Outcome {
   var document = open(text), spans = document.spans()
-  revision = document.replace_many(edits, rescan)
+  revision = document.replace_many(edits)
   finished = document.text()
   for step in revision.changes { step.apply(edit spans) }
   expect spans == document.spans() and spans == open(finished).spans()
@@ -56,17 +39,16 @@ fn edited(text: Str, edits: [Edit]) -> Outcome {
   revision.apply(edit at_once)
   expect at_once == spans
 
-  fresh = document.spans().filter(span => span.token.is_rescanned)
-  scanned = fresh.map(span => document.slice(span.start, span.end))
-  document.replace_many(revision.undo, rescan)
+  scanned = document.rescanned().map(found => copy finished[found.start..found.end])
+  document.replace_many(revision.undo)
   expect document.text() == text and document.spans() == open(text).spans()
   Outcome { text: finished, changes: revision.changes, undo: revision.undo, scanned }
 }
 
-fn is_as_opened(document: Document<Token, Bool>, text: Str) -> Bool {
+fn is_as_opened(document: Watched<Kind, Bool>, text: Str) -> Bool {
   document.text() == text
     and document.spans() == open(text).spans()
-    and not document.spans().any(span => span.token.is_rescanned)
+    and document.rescanned().is_empty()
 }
 
 test "edits that are apart get a change each" {
@@ -93,17 +75,15 @@ test "edits that touch land in text order" {
 
 test "the first invalid edit is refused, though earlier ones overlap" {
   var document = open("é abc")
-  expect document.replace_many(
-    [at(3, 5), at(4, 6), at(1, 2), at(5, 4)],
-    rescan,
-  ) fails InvalidEditAt { index: 2, reason: :splits_character }
+  edits = [at(3, 5), at(4, 6), at(1, 2), at(5, 4)]
+  expect document.replace_many(edits) fails InvalidEditAt { index: 2, reason: :splits_character }
   expect is_as_opened(document, "é abc")
 }
 
 test "edits that overlap are named in text order" {
   var document = open("é abc")
   edits = [at(4, 4, "x"), at(0, 2), at(3, 6)]
-  expect document.replace_many(edits, rescan) fails Overlap { earlier: 2, later: 0 }
+  expect document.replace_many(edits) fails Overlap { earlier: 2, later: 0 }
   expect is_as_opened(document, "é abc")
 }
 
@@ -118,7 +98,7 @@ test "edits that would each stall are accepted together" {
 test "a stall in a later rescan leaves the earlier tokens as they were" {
   var document = open("a 'b!' c")
   edits = [at(0, 1, "xyz"), at(8, 8, "!")]
-  expect document.replace_many(edits, rescan) fails Stalled { position: 10 }
+  expect document.replace_many(edits) fails Stalled { position: 10 }
   expect is_as_opened(document, "a 'b!' c")
 }
 
@@ -131,7 +111,7 @@ test "a list of one edit gives the change that replace gives" {
   var document = open("say 'hi' twice")
   expected = change(3, 1, [(:quoted, 5, 10)], 3)
   expect edited(document.text(), [at(5, 7, "hello")]).changes == [expected]
-  expect document.replace(5, 7, "hello", rescan) == expected
+  expect document.replace(5, 7, "hello") == expected
 }
 
 test "a change is kept even if it's empty" {
