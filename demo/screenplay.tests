@@ -1,3 +1,4 @@
+import relex { Change }
 import system { FakeStdout }
 
 test "only the edited speech is checked again" {
@@ -14,9 +15,9 @@ test "only the edited speech is checked again" {
   ]
 }
 
-fn passages(text: Str) -> List<Passage> {
-  Document<Token, Place>.new(text, :at_start, scan).spans().map(span => span.token.passage)
-}
+fn open(text: Str) -> Document<Token, Place> { Document.new(text, :at_start, scan) }
+
+fn passages(text: Str) -> List<Passage> { open(text).spans().map(span => span.token.passage) }
 
 test "a scene heading is found after two blank lines" {
   expect passages("The kettle boils.\n\n\nEXT. YARD\n") == [:action, :scene_heading]
@@ -33,7 +34,7 @@ test "the passages are the same however the blank lines are written" {
 
 // Returns what the checker prints for a whole script.
 fn report(text: Str) -> List<Text> {
-  document = Document<Token, Place>.new(text, :at_start, scan)
+  document = open(text)
   var stdout = FakeStdout.new()
   with Console = edit stdout { check_passages(document, document.spans()) }
   stdout.out.utf8_lossy().lines().map(line => copy line.trim())
@@ -92,7 +93,7 @@ const pieces: List<Text> = ["INT. A", "EXT. B", "ADA", "Tea?", "\n", "\n\n", "\r
 
 test "typing a byte order mark at the start only lengthens the first passage" (picks: [Piece]) {
   text = picks.map(pick => pieces[pick]).join("") + "."
-  var document = Document<Token, Place>.new(text, :at_start, scan)
+  var document = open(text)
   expected = document.spans().map(span => (span.token, Int(span.end)))
   document.replace(0, 0, "\u{feff}", scan)
   expect document.spans().map(span => (span.token, span.end - 3)) == expected
@@ -105,4 +106,25 @@ test "U+FEFF is only a byte order mark at the very start" {
 
 test "a file that has only a byte order mark has no problem" {
   expect report("\u{feff}") == ["action at 0: fine"]
+}
+
+fn span(passage: Passage, is_in_scene: Bool, start: Size, end: Size) -> Span<Token> {
+  Span { token: Token { passage, is_in_scene }, start, end }
+}
+
+test "deleting the only scene heading has the passages after it checked again" {
+  var document = open("INT. A\n\nADA\nTea?\n\nIt boils.\n")
+  inserted = [span(:speech, false, 0, 10), span(:action, false, 10, 20)]
+  expect document.replace(0, 8, "", scan) == Change { first: 0, removed: 3, inserted, shift: -8 }
+  expect report(document.text()) == [
+    "speech at 0: it comes before any scene heading",
+    "action at 10: it comes before any scene heading",
+  ]
+}
+
+test "deleting a byte order mark only changes the first passage" {
+  var document = open("\u{feff}\n\nINT. A\n\nADA\nTea?\n")
+  expect document.spans() == [span(:scene_heading, true, 0, 13), span(:speech, true, 13, 22)]
+  expect document.replace(0, 3, "", scan)
+    == Change { first: 0, removed: 1, inserted: [span(:scene_heading, true, 0, 10)], shift: -3 }
 }
