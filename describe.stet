@@ -24,7 +24,6 @@ fn commit_all<Token: Owned + Copy + Equal, State: Owned + Copy + Equal>(
   claim after_changes(placed_tokens(was), result) == placed_tokens(tokens)
 
   old_count = tokens.count()
-  old_size = tokens.start(old_count)
   var changes = List<Change<Token>>()
   for done, found in take rescans {
     invariant is_committed(tokens, was, splices, all, done)
@@ -37,16 +36,19 @@ fn commit_all<Token: Owned + Copy + Equal, State: Owned + Copy + Equal>(
     added = tokens.count() - old_count
     tokens.advance_gap(first + added)
 
-    // A rescan's edits are described as one, from the start of the first to the end of the last.
-    (head, tail) = (splices[first_edit], splices[next_edit - 1])
-    shift = (tail.new_end - head.new_start) - (tail.end - head.start)
-    untouched = old_size - tail.end
-    changes.push(
-      describe_change(tokens, scans, kept_from + added, head.new_start, untouched, shift)
-    )
+    // A rescan's edits are described as one.
+    splice = splices[first_edit].joined_with(splices[next_edit - 1])
+    changes.push(describe_change(tokens, scans, kept_from + added, splice))
     tokens.replace(kept_from + added, scans)
     proof change_leads_to(changes[done], before, tokens)
-    prove is_replaced(tokens, before, first + added, kept_from + added, all[done].scans, shift)
+    prove is_replaced(
+      tokens,
+      before,
+      first + added,
+      kept_from + added,
+      all[done].scans,
+      splice.growth(),
+    )
     proof one_more_is_committed(tokens, before, was, splices, all, done)
   }
 
@@ -60,22 +62,20 @@ fn describe_change<Token: Owned + Copy + Equal, State: Owned>(
   tokens: TokenList<Token, State>,
   scans: [Scan<Token, State>],
   kept_from: Size,
-  edit_start: Size,
-  untouched: Size,
-  shift: Int,
+  splice: Splice,
 ) -> Change<Token> {
   spec gap_index = tokens.gap()
   spec base = tokens.start_at(gap_index)
 
   require tokens.gap() <= kept_from <= tokens.count()
-  proved require base <= edit_start and tokens.remaining_at(kept_from) <= untouched
-  claim result.shift == shift
+  proved require base <= splice.start and tokens.start_at(kept_from) >= splice.end
+  claim result.shift == splice.growth()
     and gap_index <= result.first
     and result.first + result.removed <= kept_from
   claim scans.size - result.inserted.size == kept_from - gap_index - result.removed
-  claim tokens.start_at(result.first) <= edit_start
-  claim tokens.remaining_at(result.first + result.removed) <= untouched
-  claim is_smallest(result, tokens, edit_start, tokens.text_size() - untouched)
+  claim tokens.start_at(result.first) <= splice.start
+  claim tokens.start_at(result.first + result.removed) >= splice.end
+  claim is_smallest(result, tokens, splice.start, splice.end)
   claim every index in gap_index..result.first {
     tokens.scan_at(index).token == scans[index - gap_index].token
   }
@@ -102,21 +102,21 @@ fn describe_change<Token: Owned + Copy + Equal, State: Owned>(
 
   var leading = 0
   while leading < pairs
-      and tokens.start(gap + leading + 1) <= edit_start
+      and tokens.start(gap + leading + 1) <= splice.start
       and is_same_token(tokens.scan(gap + leading), scans[leading]) {
     leading += 1
   }
 
   var trailing = 0
   while leading + trailing < pairs
-      and tokens.remaining(kept_from - 1 - trailing) <= untouched
+      and tokens.start(kept_from - 1 - trailing) >= splice.end
       and is_same_token(tokens.scan(kept_from - 1 - trailing), scans[scans.size - 1 - trailing]) {
     trailing += 1
   }
 
   first = gap + leading
   inserted = lay_out(scans[leading..scans.size - trailing], tokens.start(first))
-  Change { first, removed: kept_from - trailing - first, inserted, shift }
+  Change { first, removed: kept_from - trailing - first, inserted, shift: splice.growth() }
 }
 
 fn is_same_token<Token: Owned + Equal, State: Owned>(

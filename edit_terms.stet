@@ -116,10 +116,10 @@ spec fn undoes_edit(undo: [Edit], now: [u8], edits: [Edit], was: [u8], index: In
   require 0 <= index < min(undo.size, edits.size)
 
   (step, back) = (edits[index], undo[index])
-  (kept_from, new_kept_from) = (end_of_edits(edits, index), end_of_edits(undo, index))
-  0 <= kept_from <= step.start <= step.end <= was.size
-    and 0 <= new_kept_from <= back.start <= back.end <= now.size
-    and now[new_kept_from..back.start] == was[kept_from..step.start]
+  (kept_start, new_kept_start) = (end_of_edits(edits, index), end_of_edits(undo, index))
+  0 <= kept_start <= step.start <= step.end <= was.size
+    and 0 <= new_kept_start <= back.start <= back.end <= now.size
+    and now[new_kept_start..back.start] == was[kept_start..step.start]
     and now[back.start..back.end] == step.text.bytes
     and was[step.start..step.end] == back.text.bytes
 }

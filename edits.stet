@@ -2,6 +2,19 @@
 
 part of relex
 
+// An edit once it's made: its range in the old text, and the range of its new text in the finished
+// one. Rescans and changes take every edit in this shape.
+type Splice { start: Size, end: Size, new_start: Size, new_end: Size }
+
+// Returns how many bytes this edit adds to the text, which is negative if it shortens it.
+fn Splice.growth(self) -> Int { (@new_end - @new_start) - (@end - @start) }
+
+// Joins the edits from this one to `last` into one, in a text where those before them are made.
+fn Splice.joined_with(self, last: Splice) -> Splice {
+  end = last.end + (@new_start - @start)
+  Splice { start: @new_start, end, new_start: @new_start, new_end: last.new_end }
+}
+
 // Returns the edits in text order, or refuses them.
 fn checked_in_order(content: GapText, edits: [Edit]) -> List<Edit> fails InvalidEditAt | Overlap {
   spec text = content.bytes()
@@ -47,30 +60,30 @@ fn make_edits(edit content: GapText, edits: [Edit]) -> List<Edit> {
 
   if edits.is_empty() { return [] }
 
-  first = edits[0].start
-  content.move_gap(first)
+  base = edits[0].start
+  content.move_gap(base)
   rest = content.after_gap()
-  var undo = List<Edit>(), edited = "", kept_from = first
+  var undo = List<Edit>(), edited = "", edited_to = base
   for done, step in edits {
-    invariant kept_from == if done == 0 { first } else { end_of_edits(edits, done) }
-    invariant undo.size == done and 0 <= first <= kept_from <= was.size
+    invariant edited_to == if done == 0 { base } else { end_of_edits(edits, done) }
+    invariant undo.size == done and 0 <= base <= edited_to <= was.size
 
-    // `edited` is what the edits so far make of the old text from `first` up to `kept_from`.
-    invariant undoes(undo, was[..first] + edited.bytes + was[kept_from..], edits, was)
+    // `edited` is what the edits so far make of the old text from `base` up to `edited_to`.
+    invariant undoes(undo, was[..base] + edited.bytes + was[edited_to..], edits, was)
 
     spec undo_before = undo
-    spec text_before = was[..first] + edited.bytes + was[kept_from..]
-    edited.add(rest[kept_from - first..step.start - first])
-    start = first + edited.size
+    spec text_before = was[..base] + edited.bytes + was[edited_to..]
+    edited.add(rest[edited_to - base..step.start - base])
+    start = base + edited.size
     edited.add(step.text)
-    replaced = rest[step.start - first..step.end - first]
-    undo.push(Edit { start, end: first + edited.size, text: replaced })
-    kept_from = step.end
-    spec text_after = was[..first] + edited.bytes + was[kept_from..]
+    replaced = rest[step.start - base..step.end - base]
+    undo.push(Edit { start, end: base + edited.size, text: replaced })
+    edited_to = step.end
+    spec text_after = was[..base] + edited.bytes + was[edited_to..]
     proof undoes_one_more(undo_before, text_before, undo[done], text_after, edits, was)
   }
 
-  content.replace(first, kept_from, edited)
+  content.replace(base, edited_to, edited)
   proof undo_goes_both_ways(undo, content.bytes(), edits, was)
   undo
 }

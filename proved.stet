@@ -281,19 +281,19 @@ fn finished_text(text: Str, edits: [Edit]) -> Text? {
   }
 
   order = text_order(edits)
-  var edited = "", kept_from = 0
+  var edited = "", edited_to = 0
   for done, index in order {
     invariant are_apart(edits, order, done)
-      and kept_from == end_of_edits(arranged(edits, order), done)
+      and edited_to == end_of_edits(arranged(edits, order), done)
     invariant edited.bytes == edited_up_to(text, arranged(edits, order), done)
 
     step = edits[index]
-    if kept_from > step.start { return none }
-    edited.add(text[kept_from..step.start] + step.text)
-    kept_from = step.end
+    if edited_to > step.start { return none }
+    edited.add(text[edited_to..step.start] + step.text)
+    edited_to = step.end
   }
 
-  edited + text[kept_from..]
+  edited + text[edited_to..]
 }
 
 type Refusal = invalid | stalled(Size)

@@ -255,24 +255,31 @@ pub fn Document.replace(
   }
 
   check_range(@content, start, end)
-  untouched = @content.size() - end
+  splice = Splice { start, end, new_start: start, new_end: start + inserted.size }
   deleted = @content.slice(start, end)
 
   @tokens.seek_first_affected(start)
   @content.replace(start, end, inserted)
   position = @tokens.start(@tokens.gap())
   @content.move_gap(position)
-  splices = [Splice { start, end, new_start: start, new_end: start + inserted.size }]
   rest = @content.after_gap()
   starts_line = @content.starts_line(position)
-  found = rescan(@tokens, @tokens.gap(), splices, 0, rest, starts_line, position, scanner) catch e {
-    @content.replace(start, start + inserted.size, deleted)
+  found = rescan(
+    @tokens,
+    @tokens.gap(),
+    [splice],
+    0,
+    rest,
+    starts_line,
+    position,
+    scanner,
+  ) catch e {
+    @content.replace(splice.new_start, splice.new_end, deleted)
     fail e
   }
 
   Rescan { scans, kept_from, .. } = take found
-  shift = inserted.size - (end - start)
-  change = describe_change(@tokens, scans, kept_from, start, untouched, shift)
+  change = describe_change(@tokens, scans, kept_from, splice)
   @tokens.replace(kept_from, scans)
 
   // The tokens are the old ones before the restart,
@@ -282,7 +289,7 @@ pub fn Document.replace(
   prove every index in first..@tokens.gap() { is_scanned(@tokens, index, @bytes(), scanner) }
 
   // and then the old ones that were rejoined.
-  proof rejoined_are_carried_over(self, was, kept_from, shift)
+  proof rejoined_are_carried_over(self, was, kept_from, splice.growth())
 
   change
 }

@@ -2,9 +2,6 @@
 
 part of relex
 
-// An edit's range in the old text, and the range of its new text in the finished one.
-type Splice { start: Size, end: Size, new_start: Size, new_end: Size }
-
 // The scans that replace the old tokens from index `first` up to `kept_from`. They take in the
 // edits from index `first_edit` up to `next_edit`.
 type Rescan<Token: Owned, State: Owned> {
