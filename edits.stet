@@ -7,11 +7,14 @@ part of relex
 type Splice { start: Size, end: Size, new_start: Size, new_end: Size }
 
 // Returns how many bytes this edit adds to the text, which is negative if it shortens it.
-fn Splice.growth(self) -> Int { (@new_end - @new_start) - (@end - @start) }
+inline fn Splice.growth(self) -> Int { (@new_end - @new_start) - (@end - @start) }
+
+// Returns how far the edits before this one have moved its start.
+inline fn Splice.earlier_shift(self) -> Int { @new_start - @start }
 
 // Joins the edits from this one to `last` into one, in a text where those before them are made.
-fn Splice.joined_with(self, last: Splice) -> Splice {
-  end = last.end + (@new_start - @start)
+inline fn Splice.joined_with(self, last: Splice) -> Splice {
+  end = last.end + @earlier_shift()
   Splice { start: @new_start, end, new_start: @new_start, new_end: last.new_end }
 }
 

@@ -21,6 +21,8 @@ internal spec fn GapText.bytes(self) -> [u8] {
   @buffer.bytes[..@gap_start] + @buffer.bytes[@gap_end..]
 }
 
+internal spec fn GapText.gap(self) -> Int { @gap_start }
+
 internal fn GapText.new(text: Str) -> GapText {
   claim result.bytes() == text.bytes
 
@@ -48,13 +50,15 @@ internal spec fn is_between_characters(text: [u8], position: Int) -> Bool {
 }
 
 // Returns whether this position is the start of the text, or right after a line feed.
-internal fn GapText.starts_line(self, position: Size) -> Bool {
+internal inline fn GapText.starts_line(self, position: Size) -> Bool {
   require position <= @size()
   claim result == is_line_start(@bytes(), position)
 
-  if position == 0 { return true }
-  skipped = if position <= @gap_start { 0 } else { @gap_end - @gap_start }
-  @buffer[position - 1 + skipped] == '\n'
+  if position > @gap_start {
+    return @buffer[position - 1 + (@gap_end - @gap_start)] == '\n'
+  }
+
+  position == 0 or @buffer[position - 1] == '\n'
 }
 
 // Returns a copy of the text from `start` up to `end`.
@@ -69,6 +73,14 @@ internal fn GapText.slice(self, start: Size, end: Size) -> Text {
 
 // Returns the text after the gap. To read from any position in one piece, move the gap there.
 internal fn GapText.after_gap(self) -> Str { @buffer[@gap_end..] }
+
+// Returns the text from a position that's at or after the gap.
+internal inline fn GapText.rest(self, position: Size) -> Str {
+  proved require @gap() <= position
+  claim position <= @bytes().size and result.bytes == @bytes()[position..]
+
+  @buffer[position + (@gap_end - @gap_start)..]
+}
 
 internal fn GapText.move_gap(edit self, position: Size) {
   require @is_boundary(position)

@@ -20,6 +20,8 @@ test "a GapText agrees with a plain Text" (initial: Text, steps: [Step], pick: u
         position = boundary(model, 0, position_pick)
         text.move_gap(position)
         expect text.after_gap() == model[position..]
+        later = boundary(model, position, pick)
+        expect text.rest(later) == model[later..]
       }
     }
 

@@ -7,8 +7,8 @@ pub module
 part edits, rescan, describe, terms, edit_terms, rescan_terms, change_terms
 
 import ./cursor {
-  Scan, depends_only_on_what_it_saw, is_line_start, is_line_start_in, is_only_answer, look_the_same,
-  scan_one, scans_as,
+  Scan, depends_only_on_what_it_saw, is_line_start, is_only_answer, look_the_same, scan_one,
+  scans_as,
 }
 import ./gap_text { GapText, is_between_characters }
 import ./token_list { TokenList, starts_rise, total_size }
@@ -162,12 +162,10 @@ pub fn Document.new(
   claim if succeeds { identical(result.initial_state(), old initial_state) }
 
   // It fails exactly when a plain scan stalls, and says where.
-  claim if succeeds {
-    ending(text.bytes, true, initial_state, scanner) is :finishes
-  }
+  claim if succeeds { ending(text.bytes, 0, initial_state, scanner) is :finishes }
 
   claim if fails Stalled(stall) {
-    ending(text.bytes, true, initial_state, scanner) == :stalls(text.size - stall.position)
+    ending(text.bytes, 0, initial_state, scanner) == :stalls(stall.position)
   }
 
   // Each cursor is rightly told whether its token starts a line.
@@ -182,8 +180,8 @@ pub fn Document.new(
 
     // The tokens so far are the start of a full scan.
     invariant every index in 0..tokens.count() { is_scanned(tokens, index, text.bytes, scanner) }
-    invariant ending(text.bytes, true, old initial_state, scanner)
-      == ending_at(text.bytes, position, tokens.state_at(tokens.count()), scanner)
+    invariant ending(text.bytes, 0, old initial_state, scanner)
+      == ending(text.bytes, position, tokens.state_at(tokens.count()), scanner)
 
     state = tokens.state(tokens.count())
     scan = scan_one(text[position..], content.starts_line(position), state, scanner)
@@ -217,8 +215,7 @@ pub fn Document.replace(
   // A valid edit is only refused if a plain scan from the first affected token stalls at that
   // place.
   claim if fails Stalled(stall) {
-    ending_at(edited, restart, was.tokens.state_at(first), scanner)
-      == :stalls(edited.size - stall.position)
+    ending(edited, restart, was.tokens.state_at(first), scanner) == :stalls(stall.position)
   }
 
   claim if succeeds { @is_rescan_of(was, scanner) }
@@ -260,20 +257,8 @@ pub fn Document.replace(
 
   @tokens.seek_first_affected(start)
   @content.replace(start, end, inserted)
-  position = @tokens.start(@tokens.gap())
-  @content.move_gap(position)
-  rest = @content.after_gap()
-  starts_line = @content.starts_line(position)
-  found = rescan(
-    @tokens,
-    @tokens.gap(),
-    [splice],
-    0,
-    rest,
-    starts_line,
-    position,
-    scanner,
-  ) catch e {
+  @content.move_gap(@tokens.start(@tokens.gap()))
+  found = rescan(@tokens, @tokens.gap(), [splice], 0, @content, scanner) catch e {
     @content.replace(splice.new_start, splice.new_end, deleted)
     fail e
   }
@@ -306,7 +291,7 @@ pub fn Document.replace_many(
   spec was = old self
   spec order = text_order(edits)
   spec edited = edited_text(was.bytes(), arranged(edits, order))
-  spec whole = ending(edited, true, was.initial_state(), scanner)
+  spec whole = ending(edited, 0, was.initial_state(), scanner)
 
   claim identical(@initial_state(), was.initial_state())
   claim (fails InvalidEditAt) == not are_valid(was.bytes(), edits, edits.size)
@@ -319,7 +304,7 @@ pub fn Document.replace_many(
 
   // It only stalls where a plain scan of the finished text does.
   claim if fails Stalled(stall) and was.is_up_to_date(scanner) and whole is not :never_returns {
-    whole == :stalls(edited.size - stall.position)
+    whole == :stalls(stall.position)
   }
 
   claim if succeeds and depends_only_on_what_it_saw(scanner) and was.is_up_to_date(scanner) {

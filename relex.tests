@@ -14,7 +14,7 @@ fn rescan_with_second_edit_at(start: Size) -> Rescan<Int, Int> {
     Splice { start: 0, end: 1, new_start: 0, new_end: 1 },
     Splice { start, end: start + 1, new_start: start, new_end: start + 1 },
   ]
-  rescan(document.tokens, 0, splices, 0, "abcd", true, 0, scan_char)
+  rescan(document.tokens, 0, splices, 0, document.content, scan_char)
 }
 
 test "a rescan stops short of an edit that it doesn't reach" {

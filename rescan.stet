@@ -21,13 +21,12 @@ fn rescan_all<Token: Owned + Copy, State: Owned + Copy + Equal>(
   scanner: Scanner<Token, State>,
 ) -> List<Rescan<Token, State>> fails Stalled {
   spec now = content.bytes()
-  spec whole = ending(now, true, tokens.state_at(0), scanner)
+  spec whole = ending(now, 0, tokens.state_at(0), scanner)
   spec is_comparable = stay_current(tokens, splices, now, scanner) and whole is not :never_returns
 
   proved require splices.size > 0 and are_in_order(splices, tokens.text_size(), now.size)
   proved require none_looked_at(tokens, 0, tokens.gap(), splices[0].start)
-  proved require tokens.start_at(tokens.gap()) <= now.size
-  proved require content.after_gap().bytes == now[tokens.start_at(tokens.gap())..]
+  proved require content.gap() == tokens.start_at(tokens.gap())
   claim if succeeds {
     follow_on(result, tokens, splices) and edits_after(result, result.size) == splices.size
   }
@@ -36,9 +35,8 @@ fn rescan_all<Token: Owned + Copy, State: Owned + Copy + Equal>(
     every found in result { found.is_scan_of(tokens, splices, now, scanner) }
   }
 
-  claim if fails Stalled(stall) and is_comparable { whole == :stalls(now.size - stall.position) }
+  claim if fails Stalled(stall) and is_comparable { whole == :stalls(stall.position) }
 
-  base = tokens.start(tokens.gap())
   var rescans = List<Rescan<Token, State>>(), kept_from = tokens.gap(), next_edit = 0
   while next_edit < splices.size {
     invariant follow_on(rescans, tokens, splices)
@@ -57,16 +55,11 @@ fn rescan_all<Token: Owned + Copy, State: Owned + Copy + Equal>(
     }
 
     spec kept = kept_after(rescans, rescans.size)
-    next = splices[next_edit]
-    first = tokens.next_affected(kept_from, next.start)
+    first = tokens.next_affected(kept_from, splices[next_edit].start)
     proof splice_is_in_order(splices, tokens.text_size(), now.size, next_edit)
     proof skipped_are_kept(tokens, splices, kept, first, next_edit)
     proof plain_scan_passes_kept(tokens, splices, kept, first, next_edit, now, scanner)
-    restart = tokens.start(first) + (next.new_start - next.start)
-    text = content.after_gap()[restart - base..]
-    prove text.bytes == now[restart..]
-    starts_line = content.starts_line(restart)
-    found = rescan(tokens, first, splices, next_edit, text, starts_line, restart, scanner)
+    found = rescan(tokens, first, splices, next_edit, content, scanner)
     prove found.is_scan_of(tokens, splices, now, scanner)
     prove found.follows(tokens, splices, kept, next_edit)
     proof one_more_follows(rescans, found, tokens, splices)
@@ -78,154 +71,214 @@ fn rescan_all<Token: Owned + Copy, State: Owned + Copy + Equal>(
   rescans
 }
 
-// Scans `text`, which is the finished text from the old token `first` on, until it rejoins the old
-// tokens beyond `first_edit`, and beyond any later edit that it reaches. `restart` is where `text`
-// starts in the finished text, and `starts_line` is whether a line starts there.
+// Scans the finished text from the old token `first` on, until it rejoins the old tokens beyond
+// `first_edit`, and beyond any later edit that it reaches.
 fn rescan<Token: Owned + Copy, State: Owned + Copy + Equal>(
   tokens: TokenList<Token, State>,
   first: Size,
   splices: [Splice],
   first_edit: Size,
-  text: Str,
-  starts_line: Bool,
-  restart: Size,
+  content: GapText,
   scanner: Scanner<Token, State>,
 ) -> Rescan<Token, State> fails Stalled {
+  spec now = content.bytes()
   spec first_state = tokens.state_at(first)
-  spec new_size = restart + text.size
+  spec restart = tokens.start_at(first) + shift_of(splices, first_edit)
 
   require tokens.gap() <= first <= tokens.count(), first_edit < splices.size
-  proved require are_in_order(splices, tokens.text_size(), new_size)
-  proved require tokens.start_at(first) <= splices[first_edit].start
-  proved require restart == tokens.start_at(first) + shift_of(splices, first_edit)
+  proved require are_in_order(splices, tokens.text_size(), now.size)
+  proved require tokens.start_at(first) <= splices[first_edit].start and content.gap() <= restart
   claim if succeeds {
     result.first == first and result.first_edit == first_edit and result.fits(tokens, splices)
   }
 
   claim if succeeds {
-    are_scanned(result.scans, first_state, text, starts_line, scanner)
+    are_scanned(result.scans, restart, first_state, now, scanner)
   }
 
-  claim if succeeds and result.kept_from < tokens.count() {
-    count = result.scans.size
-    ends_line = is_line_start_in(text, total_size(result.scans, count), starts_line)
-    starts_alike(tokens, result.kept_from, ends_line, state_after(result.scans, count, first_state))
-  }
-
+  claim if succeeds { result.stops_alike(tokens, splices, now) }
   claim if fails Stalled(stall) {
-    ending(text, starts_line, first_state, scanner) == :stalls(new_size - stall.position)
+    ending(now, restart, first_state, scanner) == :stalls(stall.position)
   }
 
   claim before scan_one<Token, State>(rest, _, state, _) {
-    is_next_scan<Token, State>(rest, state, text, first_state)
+    is_next_scan<Token, State>(rest, state, now[restart..], first_state)
   }
 
-  claim before scan_one<Token, State>(rest, told, _, _) {
-    told == is_line_start_in(text, text.size - rest.size, starts_line)
+  claim before scan_one<Token, State>(rest, starts_line, _, _) {
+    starts_line == is_line_start(now, now.size - rest.size)
   }
 
   // It makes no scan from a place where it could have stopped.
-  claim before scan_one<Token, State>(rest, told, state, _) {
-    not could_rejoin(tokens, splices, first_edit, new_size - rest.size, told, state)
+  claim before scan_one<Token, State>(rest, starts_line, state, _) {
+    not could_rejoin(tokens, splices, first_edit, now.size - rest.size, starts_line, state)
   }
 
   claim if succeeds {
-    every done in 0..result.scans.size {
-      size = total_size(result.scans, done)
-      told = is_line_start_in(text, size, starts_line)
-      state = state_after(result.scans, done, first_state)
-      not could_rejoin(tokens, splices, first_edit, restart + size, told, state)
-    }
+    passes_no_stop(result.scans, tokens, first, splices, first_edit, now)
   }
 
-  proof splice_is_in_order(splices, tokens.text_size(), new_size, first_edit)
-  old_size = tokens.start(tokens.count())
-  var scans = List<Scan<Token, State>>(), offset = 0
-  var kept_from = first, next_edit = first_edit + 1
-  while offset < text.size {
-    invariant offset == total_size(scans, scans.size) <= text.size
+  proof splice_is_in_order(splices, tokens.text_size(), now.size, first_edit)
+  var scans = List<Scan<Token, State>>()
+  boundary = tokens.start(first)
+  var frontier = Frontier { kept_from: first, boundary, next_edit: first_edit + 1 }
+  var position = boundary + splices[first_edit].earlier_shift()
+  size = content.size()
+  restart_state = tokens.state(first)
+  while position < size {
+    invariant position == restart + total_size(scans, scans.size)
+      and restart <= position <= now.size
+    invariant first <= frontier.kept_from and frontier.is_not_past(tokens, splices, position)
+    invariant frontier.has_only_reached(splices, first_edit, position)
+    invariant passes_no_stop(scans, tokens, first, splices, first_edit, now)
 
     // The scans so far are the start of a plain scan from the restart.
-    invariant are_scanned(scans, first_state, text, starts_line, scanner)
-    invariant ending(text, starts_line, first_state, scanner) == ending(
-      text.bytes[offset..],
-      is_line_start_in(text, offset, starts_line),
-      state_after(scans, scans.size, first_state),
-      scanner,
-    )
-    invariant if offset < text.size {
-      is_next_scan<Token, State>(
-        text.bytes[offset..],
-        state_after(scans, scans.size, first_state),
-        text,
-        first_state,
-      )
+    invariant are_scanned(scans, restart, first_state, now, scanner)
+    invariant ending(now, restart, first_state, scanner)
+      == ending(now, position, state_after(scans, scans.size, first_state), scanner)
+    invariant if position < now.size {
+      state = state_after(scans, scans.size, first_state)
+      is_next_scan<Token, State>(now[position..], state, now[restart..], first_state)
     }
 
-    // It has taken in only the edits that it reached, and passed only the old boundaries behind it.
-    invariant first_edit < next_edit <= splices.size and first <= kept_from <= tokens.count()
-    invariant next_edit == first_edit + 1 or splices[next_edit - 1].new_start <= restart + offset
-    invariant if kept_from > 0 {
-      passed = tokens.start_at(kept_from - 1)
-      passed < max(splices[next_edit - 1].end, restart + offset - shift_of(splices, next_edit))
-        and (next_edit == splices.size or passed < splices[next_edit].start)
+    starts_line = content.starts_line(position)
+    state: read State = if scans.last() is some(last) { last.next_state } else { restart_state }
+    if frontier.reaches_boundary(tokens, splices, position)
+        and can_keep(tokens, frontier.kept_from, starts_line, state) {
+      Frontier { kept_from, next_edit, .. } = frontier
+      return Rescan { first, kept_from, first_edit, next_edit, scans }
     }
 
-    invariant every done in 0..scans.size {
-      size = total_size(scans, done)
-      told = is_line_start_in(text, size, starts_line)
-      state = state_after(scans, done, first_state)
-      not could_rejoin(tokens, splices, first_edit, restart + size, told, state)
-    }
-
-    state: read State = if scans.last() is some(last) {
-      last.next_state
-    } else {
-      tokens.state(first)
-    }
-
-    position = restart + offset
-    is_at_line_start = if offset == 0 { starts_line } else { text[offset - 1] == '\n' }
-    next_edit = count_reached(splices, next_edit, position)
-    proof splice_is_in_order(splices, tokens.text_size(), new_size, next_edit - 1)
-    reached = splices[next_edit - 1]
-    if position >= reached.new_end {
-      remaining = old_size - reached.end - (position - reached.new_end)
-      while tokens.remaining(kept_from) > remaining { kept_from += 1 }
-
-      // The token at an edit's end may have been told something that the edit made untrue.
-      if tokens.remaining(kept_from) == remaining
-          and tokens.state(kept_from) == state
-          and tokens.scan(kept_from).line_answer != some(not is_at_line_start) {
-        return Rescan { first, kept_from, first_edit, next_edit, scans }
-      }
-    }
-
-    proof cannot_rejoin(
-      tokens, splices, new_size, first_edit, next_edit, kept_from, position, is_at_line_start,
-      state,
-    )
-    scan = scan_one(text[offset..], is_at_line_start, state, scanner)
+    proof cannot_rejoin(frontier, tokens, splices, first_edit, now, position, state)
+    scan = scan_one(content.rest(position), starts_line, state, scanner)
     if scan.size == 0 { fail Stalled { position } }
-    offset += scan.size
+    position += scan.size
     scans.push(scan)
   }
 
   Rescan { first, kept_from: tokens.count(), first_edit, next_edit: splices.size, scans }
 }
 
-// Returns how many edits start at or before a position in the finished text, or `known` if that's
-// more.
-fn count_reached(splices: [Splice], known: Size, position: Size) -> Size {
-  require known <= splices.size
-  claim known <= result <= splices.size
-  claim result == known or splices[result - 1].new_start <= position
-  claim result == splices.size or splices[result].new_start > position
+// How far a rescan has got: the first old boundary that it hasn't passed, as an index and as a
+// position in the old text, and the first edit that it hasn't reached.
+type Frontier { kept_from: Size, boundary: Size, next_edit: Size }
 
-  var count = known
-  while count < splices.size and splices[count].new_start <= position { count += 1 }
+// Moves up to a position in the finished text, and returns whether that's an old boundary beyond
+// every edit that starts at or before it.
+inline fn Frontier.reaches_boundary<Token: Owned, State: Owned>(
+  edit self,
+  tokens: TokenList<Token, State>,
+  splices: [Splice],
+  position: Size,
+) -> Bool {
+  spec new_size = tokens.text_size() + shift_of(splices, splices.size)
 
-  count
+  proved require are_in_order(splices, tokens.text_size(), new_size)
+  proved require @is_not_past(tokens, splices, position)
+  claim @is_not_past(tokens, splices, position) and @is_not_behind(tokens, splices, position)
+  claim @kept_from >= old @kept_from and @next_edit >= old @next_edit
+  claim @next_edit == old @next_edit or splices[@next_edit - 1].new_start <= position
+  claim result
+    == (position >= splices[@next_edit - 1].new_end
+      and @boundary + shift_of(splices, @next_edit) == position)
+
+  while @next_edit < splices.size and splices[@next_edit].new_start <= position { @next_edit += 1 }
+
+  proof splice_is_in_order(splices, tokens.text_size(), new_size, @next_edit - 1)
+  reached = splices[@next_edit - 1]
+  if position < reached.new_end { return false }
+  old_position = reached.end + (position - reached.new_end)
+  while @boundary < old_position {
+    @boundary += tokens.size_after_gap(@kept_from)
+    @kept_from += 1
+  }
+
+  @boundary == old_position
+}
+
+// Returns whether the old tokens from this index on can be kept, at a boundary beyond an edit. The
+// state has to be equal. And if the token there asked whether it started a line, the answer has to
+// be the same, since an edit just before it can change that.
+inline fn can_keep<Token: Owned, State: Owned + Equal>(
+  tokens: TokenList<Token, State>,
+  index: Size,
+  starts_line: Bool,
+  state: State,
+) -> Bool {
+  claim result == starts_alike(tokens, index, starts_line, state)
+
+  tokens.state(index) == state and (tokens.scan(index).line_answer else starts_line) == starts_line
+}
+
+// Whether a frontier has passed only old boundaries that the rescan can no longer stop at.
+spec fn Frontier.is_not_past<Token: Owned, State: Owned>(
+  self,
+  tokens: TokenList<Token, State>,
+  splices: [Splice],
+  position: Int,
+) -> Bool {
+  0 < @next_edit <= splices.size
+    and @kept_from <= tokens.count()
+    and @boundary == tokens.start_at(@kept_from)
+    and if @kept_from > 0 {
+      passed = tokens.start_at(@kept_from - 1)
+      passed < max(splices[@next_edit - 1].end, position - shift_of(splices, @next_edit))
+        and (@next_edit == splices.size or passed < splices[@next_edit].start)
+    }
+}
+
+// Whether it has taken in every edit that the rescan reached, and passed every old boundary that's
+// behind it.
+spec fn Frontier.is_not_behind<Token: Owned, State: Owned>(
+  self,
+  tokens: TokenList<Token, State>,
+  splices: [Splice],
+  position: Int,
+) -> Bool {
+  require 0 < @next_edit <= splices.size, @kept_from <= tokens.count()
+
+  (@next_edit == splices.size or splices[@next_edit].new_start > position)
+    and if position >= splices[@next_edit - 1].new_end {
+      tokens.start_at(@kept_from) + shift_of(splices, @next_edit) >= position
+    }
+}
+
+// Whether it has taken in `first_edit`, and only the later edits that the rescan reached.
+spec fn Frontier.has_only_reached(self, splices: [Splice], first_edit: Int, position: Int) -> Bool {
+  0 <= first_edit < @next_edit <= splices.size
+    and (@next_edit == first_edit + 1 or splices[@next_edit - 1].new_start <= position)
+}
+
+// Whether a rescan reached the end of the text, or else stopped at a boundary that starts alike.
+spec fn Rescan.stops_alike<Token: Owned, State: Owned + Equal>(
+  self,
+  tokens: TokenList<Token, State>,
+  splices: [Splice],
+  now: [u8],
+) -> Bool {
+  require @first <= @kept_from <= tokens.count(), @first_edit <= splices.size
+
+  stop = tokens.start_at(@first) + shift_of(splices, @first_edit) + total_size(@scans, @scans.size)
+  state = state_after(@scans, @scans.size, tokens.state_at(@first))
+  @kept_from == tokens.count() or starts_alike(tokens, @kept_from, is_line_start(now, stop), state)
+}
+
+// Whether none of a rescan's scans starts at a place where it could have stopped.
+spec fn passes_no_stop<Token: Owned, State: Owned + Equal>(
+  scans: [Scan<Token, State>],
+  tokens: TokenList<Token, State>,
+  first: Size,
+  splices: [Splice],
+  first_edit: Size,
+  now: [u8],
+) -> Bool {
+  require first <= tokens.count(), first_edit <= splices.size
+
+  every done in 0..scans.size {
+    position = tokens.start_at(first) + shift_of(splices, first_edit) + total_size(scans, done)
+    state = state_after(scans, done, tokens.state_at(first))
+    not could_rejoin(tokens, splices, first_edit, position, is_line_start(now, position), state)
+  }
 }
 
 // The state after the first `count` new scans.
@@ -241,20 +294,16 @@ spec fn state_after<Token: Owned, State: Owned>(
 
 spec fn are_scanned<Token: Owned, State: Owned>(
   scans: [Scan<Token, State>],
+  restart: Int,
   first_state: State,
   text: [u8],
-  starts_line: Bool,
   scanner: Scanner<Token, State>,
 ) -> Bool {
   every index, scan in scans {
-    0 <= total_size(scans, index) <= text.size
-      and scans_as(
-        text[total_size(scans, index)..],
-        is_line_start_in(text, total_size(scans, index), starts_line),
-        state_after(scans, index, first_state),
-        scanner,
-        scan,
-      )
+    start = restart + total_size(scans, index)
+    state = state_after(scans, index, first_state)
+    0 <= start <= text.size
+      and scans_as(text[start..], is_line_start(text, start), state, scanner, scan)
   }
 }
 

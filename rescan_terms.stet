@@ -102,14 +102,7 @@ spec fn Rescan.is_scan_of(
   if @first > tokens.count() or @first_edit > splices.size { return false }
   if not answer_stands(tokens, splices, @kept_from, @next_edit, now) { return false }
   restart = tokens.start_at(@first) + shift_of(splices, @first_edit)
-  0 <= restart <= now.size
-    and are_scanned(
-      @scans,
-      tokens.state_at(@first),
-      now[restart..],
-      is_line_start(now, restart),
-      scanner,
-    )
+  are_scanned(@scans, restart, tokens.state_at(@first), now, scanner)
 }
 
 // Whether an old token starts at the end of the edit before `next_edit`. Only there can edits that
@@ -190,7 +183,7 @@ spec fn ending_from<Token: Owned, State: Owned>(
 ) -> Ending {
   require 0 <= index <= tokens.count()
 
-  ending_at(now, tokens.start_at(index) + shift, tokens.state_at(index), scanner)
+  ending(now, tokens.start_at(index) + shift, tokens.state_at(index), scanner)
 }
 
 // Whether a scan, at this position and in this state, is a kept old token or comes from a rescan.
@@ -365,33 +358,30 @@ proof fn splice_is_in_order(splices: [Splice], old_size: Int, new_size: Int, ind
 // A rescan only has to try the last edit that it reached, and the first old boundary that it hasn't
 // passed.
 proof fn cannot_rejoin<Token: Owned, State: Owned + Equal>(
+  frontier: Frontier,
   tokens: TokenList<Token, State>,
   splices: [Splice],
-  new_size: Int,
   first_edit: Size,
-  next_edit: Int,
-  kept_from: Int,
+  now: [u8],
   position: Int,
-  starts_line: Bool,
   state: State,
 ) {
-  spec old_position = position - shift_of(splices, next_edit)
+  spec starts_line = is_line_start(now, position)
+  spec old_position = position - shift_of(splices, frontier.next_edit)
+  spec is_beyond = position >= splices[frontier.next_edit - 1].new_end
 
-  require are_in_order(splices, tokens.text_size(), new_size)
-  require first_edit < next_edit <= splices.size, 0 <= kept_from <= tokens.count()
-  require next_edit == first_edit + 1 or splices[next_edit - 1].new_start <= position
-  require next_edit == splices.size or splices[next_edit].new_start > position
-  require if position >= splices[next_edit - 1].new_end {
-    (kept_from == 0 or tokens.start_at(kept_from - 1) < old_position)
-      and tokens.start_at(kept_from) >= old_position
-      and (tokens.start_at(kept_from) > old_position
-        or not starts_alike(tokens, kept_from, starts_line, state))
+  require are_in_order(splices, tokens.text_size(), now.size)
+  require frontier.has_only_reached(splices, first_edit, position)
+  require frontier.is_not_past(tokens, splices, position),
+    frontier.is_not_behind(tokens, splices, position)
+  require if is_beyond and tokens.start_at(frontier.kept_from) == old_position {
+    not starts_alike(tokens, frontier.kept_from, starts_line, state)
   }
 
   claim not could_rejoin(tokens, splices, first_edit, position, starts_line, state)
 
   prove every index in 0..=tokens.count() {
-    if position >= splices[next_edit - 1].new_end and tokens.start_at(index) == old_position {
+    if is_beyond and tokens.start_at(index) == old_position {
       not starts_alike(tokens, index, starts_line, state)
     }
   }
@@ -515,38 +505,25 @@ proof fn plain_scan_passes_rescan<Token: Owned, State: Owned + Equal>(
 
   restart = tokens.start_at(found.first) + shift_of(splices, found.first_edit)
   state = tokens.state_at(found.first)
-  starts_line = is_line_start(now, restart)
-  plain_scan_passes_scans(
-    found.scans,
-    found.scans.size,
-    state,
-    now[restart..],
-    starts_line,
-    scanner,
-  )
+  plain_scan_passes_scans(found.scans, found.scans.size, restart, state, now, scanner)
 }
 
 proof fn plain_scan_passes_scans<Token: Owned, State: Owned>(
   scans: [Scan<Token, State>],
   count: Int,
+  restart: Int,
   state: State,
   text: [u8],
-  starts_line: Bool,
   scanner: Scanner<Token, State>,
 ) {
-  require 0 <= count <= scans.size, are_scanned(scans, state, text, starts_line, scanner)
+  require 0 <= count <= scans.size, are_scanned(scans, restart, state, text, scanner)
   require every scan in scans { scan.size > 0 }
   decreases count
-  claim 0 <= total_size(scans, count) <= text.size
-  claim ending(text, starts_line, state, scanner) == ending(
-    text[total_size(scans, count)..],
-    is_line_start_in(text, total_size(scans, count), starts_line),
-    state_after(scans, count, state),
-    scanner,
-  )
+  claim ending(text, restart, state, scanner)
+    == ending(text, restart + total_size(scans, count), state_after(scans, count, state), scanner)
 
   if count > 0 {
-    plain_scan_passes_scans(scans, count - 1, state, text, starts_line, scanner)
+    plain_scan_passes_scans(scans, count - 1, restart, state, text, scanner)
   }
 }
 

@@ -127,35 +127,26 @@ internal spec fn Document.is_up_to_date(self, scanner: Scanner<Token, State>) ->
   every index in 0..@token_count() { is_current(@tokens, index, @bytes(), scanner) }
 }
 
-// How a scan ends. A stall holds the number of bytes from there to the end of the text.
+// How a scan ends. A stall holds its position.
 internal spec type Ending = finishes | stalls(Int) | never_returns
 
-// How a plain scan of a whole text ends, from a state.
+// How a plain scan of a text ends, from a position and a state.
 internal spec fn ending<Token: Owned, State: Owned>(
-  text: [u8],
-  starts_line: Bool,
-  state: State,
-  scanner: Scanner<Token, State>,
-) -> Ending {
-  decreases text.size
-
-  if text.is_empty() { return :finishes }
-  if is_utf8(text) and scan_one(text, starts_line, state, scanner) returns scan {
-    if scan.size == 0 { return :stalls(text.size) }
-    return ending(text[scan.size..], is_line_start(text, scan.size), scan.next_state, scanner)
-  }
-
-  :never_returns
-}
-
-// How a plain scan ends, from a position in a whole text.
-spec fn ending_at<Token: Owned, State: Owned>(
   text: [u8],
   position: Int,
   state: State,
   scanner: Scanner<Token, State>,
 ) -> Ending {
-  ending(part_of(text, position, text.size), is_line_start(text, position), state, scanner)
+  decreases text.size - position
+
+  if not (0 <= position < text.size) { return :finishes }
+  rest = text[position..]
+  if is_utf8(rest) and scan_one(rest, is_line_start(text, position), state, scanner) returns scan {
+    if scan.size == 0 { return :stalls(position) }
+    return ending(text, position + scan.size, scan.next_state, scanner)
+  }
+
+  :never_returns
 }
 
 // Whether a call of the scanner goes on from the last one, or else is at the given restart.
@@ -317,7 +308,7 @@ internal proof fn plain_scan_finishes<Token: Owned + Copy + Equal, State: Owned 
   scanner: Scanner<Token, State>,
 ) {
   claim if document.is_up_to_date(scanner) {
-    ending(document.bytes(), true, document.initial_state(), scanner) is :finishes | :never_returns
+    ending(document.bytes(), 0, document.initial_state(), scanner) is :finishes | :never_returns
   }
 
   if document.is_up_to_date(scanner) {
@@ -333,13 +324,13 @@ internal proof fn plain_scan_reaches_restart<Token: Owned + Copy + Equal, State:
   scanner: Scanner<Token, State>,
 ) {
   spec first = was.tokens.first_affected(start)
-  spec whole = ending(edited, true, was.initial_state(), scanner)
+  spec whole = ending(edited, 0, was.initial_state(), scanner)
 
   require 0 <= start <= min(was.bytes().size, edited.size), edited[..start] == was.bytes()[..start]
 
   claim was.tokens.start_at(first) <= start
   claim if was.is_up_to_date(scanner) and whole is not :never_returns {
-    whole == ending_at(edited, was.tokens.start_at(first), was.tokens.state_at(first), scanner)
+    whole == ending(edited, was.tokens.start_at(first), was.tokens.state_at(first), scanner)
   }
 
   if was.is_up_to_date(scanner) { plain_scan_reaches(was.tokens, first, edited, scanner) }
@@ -351,14 +342,14 @@ proof fn plain_scan_reaches<Token: Owned, State: Owned>(
   text: [u8],
   scanner: Scanner<Token, State>,
 ) {
-  spec whole = ending(text, true, tokens.state_at(0), scanner)
+  spec whole = ending(text, 0, tokens.state_at(0), scanner)
 
   require 0 <= count <= tokens.count(), 0 <= tokens.start_at(count) <= text.size
   require every index in 0..count { is_current(tokens, index, text, scanner) }
   decreases count
 
   claim if whole is not :never_returns {
-    whole == ending_at(text, tokens.start_at(count), tokens.state_at(count), scanner)
+    whole == ending(text, tokens.start_at(count), tokens.state_at(count), scanner)
   }
 
   if count > 0 { plain_scan_reaches(tokens, count - 1, text, scanner) }

@@ -58,11 +58,18 @@ internal fn TokenList.start(self, index: Size) -> Size {
 }
 
 // Returns the number of bytes from the start of a token after the gap to the end of the text.
-internal fn TokenList.remaining(self, index: Size) -> Size {
+fn TokenList.remaining(self, index: Size) -> Size {
   require @gap() <= index <= @count()
   claim result == @remaining_at(index)
 
   if index == @count() { 0 } else { @after[@count() - 1 - index].remaining }
+}
+
+// Returns the size of a token that's after the gap.
+internal fn TokenList.size_after_gap(self, index: Size) -> Size {
+  claim @gap() <= index < @count() and result == @scan_at(index).size
+
+  @after[@count() - 1 - index].scan.size
 }
 
 // Returns the state that a token was scanned in. It takes the same indexes as `start`.
@@ -110,8 +117,13 @@ internal fn TokenList.next_affected(self, from: Size, position: Size) -> Size {
   claim every index in from..result { @looked_to(index) <= position }
   claim result == @count() or @looked_to(result) > position
 
+  var start = @start(from)
   for index in from..@count() {
-    if @start(index) + @scan(index).looked > position { return index }
+    invariant start == @start_at(index)
+
+    scan = @scan(index)
+    if start + scan.looked > position { return index }
+    start += scan.size
   }
 
   @count()
