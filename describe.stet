@@ -2,36 +2,43 @@
 
 part of relex
 
-// Puts each rescan's tokens in place of the old ones, and returns a change for each.
+// Puts each rescan's tokens in place of the old ones, and returns a change for each. Only its
+// claims use the last three parameters.
 fn commit_all<Token: Owned + Copy + Equal, State: Owned + Copy + Equal>(
   edit tokens: TokenList<Token, State>,
   take rescans: List<Rescan<Token, State>>,
   splices: [Splice],
+  content: GapText,
+  scanner: Scanner<Token, State>,
+  was: ProofOnly<Document<Token, State>>,
 ) -> List<Change<Token>> {
-  spec was = old tokens
+  spec old_tokens = old tokens
   spec all = old rescans
-  spec new_size = was.text_size() + shift_of(splices, splices.size)
+  spec now = content.bytes()
+  spec all_match = every found in all { found.matches_text(old_tokens, splices, now, scanner) }
 
-  proved require are_in_order(
-    splices,
-    tokens.text_size(),
-    tokens.text_size() + shift_of(splices, splices.size),
-  )
+  proved require are_in_order(splices, tokens.text_size(), now.size)
   proved require follow_on(rescans, tokens, splices)
   proved require edits_after(rescans, rescans.size) == splices.size
-  claim tokens.text_size() == new_size and identical(tokens.state_at(0), was.state_at(0))
-  claim are_accounted_for(tokens, tokens.count(), was, splices, all)
-  claim after_changes(placed_tokens(was), result) == placed_tokens(tokens)
+  proved require are_kept_carried_over(tokens, splices, now, was)
+  claim tokens.text_size() == now.size and identical(tokens.state_at(0), old_tokens.state_at(0))
+  claim if all_match { are_accounted_for(tokens, tokens.count(), now, was, scanner) }
+  claim after_changes(placed_tokens(old_tokens), result) == placed_tokens(tokens)
 
   old_count = tokens.count()
   var changes = List<Change<Token>>()
   for done, found in take rescans {
-    invariant is_committed(tokens, was, splices, all, done)
+    invariant is_committed(tokens, old_tokens, splices, all, done)
+    invariant if all_match {
+      stop = kept_after(all, done) + tokens.count() - old_count
+      are_accounted_for(tokens, stop, now, was, scanner)
+    }
+
     invariant changes.size == done
-    invariant after_changes(placed_tokens(was), changes) == placed_tokens(tokens)
+    invariant after_changes(placed_tokens(old_tokens), changes) == placed_tokens(tokens)
 
     spec before = tokens
-    proof next_commit_fits(tokens, was, splices, all, done)
+    proof next_commit_fits(tokens, old_tokens, splices, all, done)
     Rescan { first, kept_from, first_edit, next_edit, scans } = take found
     added = tokens.count() - old_count
     tokens.advance_gap(first + added)
@@ -41,18 +48,20 @@ fn commit_all<Token: Owned + Copy + Equal, State: Owned + Copy + Equal>(
     changes.push(describe_change(tokens, scans, kept_from + added, splice))
     tokens.replace(kept_from + added, scans)
     proof change_leads_to(changes[done], before, tokens)
-    prove is_replaced(
-      tokens,
-      before,
-      first + added,
-      kept_from + added,
-      all[done].scans,
-      splice.growth(),
-    )
-    proof one_more_is_committed(tokens, before, was, splices, all, done)
+    spec shift = splice.growth()
+    prove is_replaced(tokens, before, first + added, kept_from + added, all[done].scans, shift)
+    proof one_more_is_committed(tokens, before, old_tokens, splices, all, done)
+    prove if all_match { are_accounted_for(tokens, tokens.gap(), now, was, scanner) } by {
+      one_more_is_accounted_for(tokens, before, old_tokens, splices, all, done, now, was, scanner)
+    }
   }
 
-  proof all_are_committed(tokens, was, splices, all)
+  prove if all_match { are_accounted_for(tokens, tokens.count(), now, was, scanner) } by {
+    skipped_are_accounted_for(
+      tokens, old_tokens, splices, all, all.size, old_count, now, was, scanner,
+    )
+  }
+
   changes
 }
 

@@ -7,7 +7,7 @@ import ./relex {
   Document, Edit, InvalidEdit, InvalidEditAt, Overlap, Scanner, Stalled, after_changes,
   agrees_with_full_scan, are_apart, are_valid, arranged, edited_text, edited_up_to, end_of_edits,
   full_scan_is_up_to_date, placed, placed_alike, plain_scan_finishes, plain_scan_reaches_restart,
-  rescan_is_up_to_date, text_order, undo_is_acceptable,
+  stays_up_to_date, text_order, undo_is_acceptable,
 }
 import ./scripted { Script, scans_alike }
 
@@ -227,7 +227,7 @@ fn is_refused_like_full_scan(
     }
   }
 
-  proof rescan_is_up_to_date(document, was, scanner)
+  proof stays_up_to_date(document, was, scanner)
   proof plain_scan_finishes(document, scanner)
   expected is none
 }

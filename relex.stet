@@ -179,7 +179,10 @@ pub fn Document.new(
     invariant tokens.gap() == tokens.count() and position == tokens.text_size() <= text.size
 
     // The tokens so far are the start of a full scan.
-    invariant every index in 0..tokens.count() { is_scanned(tokens, index, text.bytes, scanner) }
+    invariant every index in 0..tokens.count() {
+      entry_at(tokens, index).is_fresh(text.bytes, scanner)
+    }
+
     invariant ending(text.bytes, 0, old initial_state, scanner)
       == ending(text.bytes, position, tokens.state_at(tokens.count()), scanner)
 
@@ -218,7 +221,16 @@ pub fn Document.replace(
     ending(edited, restart, was.tokens.state_at(first), scanner) == :stalls(stall.position)
   }
 
-  claim if succeeds { @is_rescan_of(was, scanner) }
+  // Each token is fresh, or is the old one that's as far from the list's start or from its end.
+  claim if succeeds {
+    every index in 0..@token_count() {
+      entry = entry_at(@tokens, index)
+      entry.is_carried_over(@bytes(), was, index)
+        or entry.is_carried_over(@bytes(), was, index - @token_count() + was.token_count())
+        or entry.is_fresh(@bytes(), scanner)
+    }
+  }
+
   claim if succeeds { is_change_between(result, was.tokens, @tokens) }
 
   // No token is left out of the change if the edit reached into its text.
@@ -268,10 +280,12 @@ pub fn Document.replace(
   @tokens.replace(kept_from, scans)
 
   // The tokens are the old ones before the restart,
-  prove every index in 0..first { @has_carried_over(index, was, index) }
+  prove every index in 0..first {
+    entry_at(@tokens, index).is_carried_over(@bytes(), was, index)
+  }
 
   // then the new scans,
-  prove every index in first..@tokens.gap() { is_scanned(@tokens, index, @bytes(), scanner) }
+  prove every index in first..@tokens.gap() { entry_at(@tokens, index).is_fresh(@bytes(), scanner) }
 
   // and then the old ones that were rejoined.
   proof rejoined_are_carried_over(self, was, kept_from, splice.growth())
@@ -307,6 +321,10 @@ pub fn Document.replace_many(
     whole == :stalls(stall.position)
   }
 
+  claim if succeeds {
+    are_accounted_for(@tokens, @token_count(), @bytes(), was, scanner)
+  }
+
   claim if succeeds and depends_only_on_what_it_saw(scanner) and was.is_up_to_date(scanner) {
     @is_up_to_date(scanner)
   }
@@ -322,7 +340,13 @@ pub fn Document.replace_many(
   }
 
   ordered = checked_in_order(@content, edits)
-  if ordered.is_empty() { return Revision { changes: [], undo: [] } }
+  if ordered.is_empty() {
+    prove every index in 0..@token_count() {
+      entry_at(@tokens, index).is_carried_over(@bytes(), was, index)
+    }
+
+    return Revision { changes: [], undo: [] }
+  }
 
   @tokens.seek_first_affected(ordered[0].start)
   undo = make_edits(edit @content, ordered)
@@ -332,16 +356,15 @@ pub fn Document.replace_many(
   spec now = @content.bytes()
   proof undo_goes_both_ways(undo, now, ordered, was.bytes())
   proof splices_are_in_order(splices, undo, now, ordered, was.bytes())
-  proof kept_stay_current(old_tokens, was, splices, undo, now, ordered, scanner)
-  rescans = rescan_all(@tokens, splices, @content, scanner) catch e {
+  proof kept_see_no_edit(old_tokens, was, splices, undo, now, ordered)
+  rescans = rescan_all(@tokens, splices, @content, scanner, proof_only(was)) catch e {
     _ = make_edits(edit @content, undo)
     fail e
   }
 
-  spec all = rescans
   prove identical(placed_tokens(old_tokens), placed_tokens(was.tokens))
-  changes = commit_all(edit @tokens, rescans, splices)
-  proof accounted_for_are_current(@tokens, old_tokens, splices, all, now, scanner)
+  changes = commit_all(edit @tokens, rescans, splices, @content, scanner, proof_only(was))
+  proof stays_up_to_date(self, was, scanner)
   Revision { changes, undo }
 }
 

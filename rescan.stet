@@ -14,25 +14,27 @@ type Rescan<Token: Owned, State: Owned> {
 
 // Makes every rescan that the edits call for. `content` is the finished text, with its gap at the
 // tokens' gap. It leaves the tokens alone, so that a stall in a later rescan has none to put back.
-fn rescan_all<Token: Owned + Copy, State: Owned + Copy + Equal>(
+fn rescan_all<Token: Owned + Copy + Equal, State: Owned + Copy + Equal>(
   tokens: TokenList<Token, State>,
   splices: [Splice],
   content: GapText,
   scanner: Scanner<Token, State>,
+  was: ProofOnly<Document<Token, State>>,
 ) -> List<Rescan<Token, State>> fails Stalled {
   spec now = content.bytes()
   spec whole = ending(now, 0, tokens.state_at(0), scanner)
-  spec is_comparable = stay_current(tokens, splices, now, scanner) and whole is not :never_returns
+  spec is_comparable = was.is_up_to_date(scanner) and whole is not :never_returns
 
   proved require splices.size > 0 and are_in_order(splices, tokens.text_size(), now.size)
   proved require none_looked_at(tokens, 0, tokens.gap(), splices[0].start)
+  proved require are_kept_carried_over(tokens, splices, now, was)
   proved require content.gap() == tokens.start_at(tokens.gap())
   claim if succeeds {
     follow_on(result, tokens, splices) and edits_after(result, result.size) == splices.size
   }
 
   claim if succeeds {
-    every found in result { found.is_scan_of(tokens, splices, now, scanner) }
+    every found in result { found.matches_text(tokens, splices, now, scanner) }
   }
 
   claim if fails Stalled(stall) and is_comparable { whole == :stalls(stall.position) }
@@ -40,7 +42,7 @@ fn rescan_all<Token: Owned + Copy, State: Owned + Copy + Equal>(
   var rescans = List<Rescan<Token, State>>(), kept_from = tokens.gap(), next_edit = 0
   while next_edit < splices.size {
     invariant follow_on(rescans, tokens, splices)
-    invariant every found in rescans { found.is_scan_of(tokens, splices, now, scanner) }
+    invariant every found in rescans { found.matches_text(tokens, splices, now, scanner) }
     invariant next_edit == edits_after(rescans, rescans.size) <= splices.size
     invariant kept_from
       == if rescans.is_empty() { tokens.gap() } else { kept_after(rescans, rescans.size) }
@@ -51,16 +53,16 @@ fn rescan_all<Token: Owned + Copy, State: Owned + Copy + Equal>(
     // A plain scan of the whole text passes the place where the last rescan stopped.
     invariant if is_comparable and next_edit < splices.size {
       kept = kept_after(rescans, rescans.size)
-      whole == ending_from(tokens, kept, shift_of(splices, next_edit), now, scanner)
+      whole == ending_from_old_token(tokens, kept, shift_of(splices, next_edit), now, scanner)
     }
 
     spec kept = kept_after(rescans, rescans.size)
     first = tokens.next_affected(kept_from, splices[next_edit].start)
     proof splice_is_in_order(splices, tokens.text_size(), now.size, next_edit)
     proof skipped_are_kept(tokens, splices, kept, first, next_edit)
-    proof plain_scan_passes_kept(tokens, splices, kept, first, next_edit, now, scanner)
+    proof plain_scan_passes_kept(tokens, splices, kept, first, next_edit, now, was, scanner)
     found = rescan(tokens, first, splices, next_edit, content, scanner)
-    prove found.is_scan_of(tokens, splices, now, scanner)
+    prove found.matches_text(tokens, splices, now, scanner)
     prove found.follows(tokens, splices, kept, next_edit)
     proof one_more_follows(rescans, found, tokens, splices)
     proof plain_scan_passes_rescan(found, tokens, splices, kept, now, scanner)
@@ -93,7 +95,7 @@ fn rescan<Token: Owned + Copy, State: Owned + Copy + Equal>(
   }
 
   claim if succeeds {
-    are_scanned(result.scans, restart, first_state, now, scanner)
+    is_fresh_run(result.scans, restart, first_state, now, scanner)
   }
 
   claim if succeeds { result.stops_alike(tokens, splices, now) }
@@ -133,7 +135,7 @@ fn rescan<Token: Owned + Copy, State: Owned + Copy + Equal>(
     invariant passes_no_stop(scans, tokens, first, splices, first_edit, now)
 
     // The scans so far are the start of a plain scan from the restart.
-    invariant are_scanned(scans, restart, first_state, now, scanner)
+    invariant is_fresh_run(scans, restart, first_state, now, scanner)
     invariant ending(now, restart, first_state, scanner)
       == ending(now, position, state_after(scans, scans.size, first_state), scanner)
     invariant if position < now.size {
@@ -292,7 +294,8 @@ spec fn state_after<Token: Owned, State: Owned>(
   if count == 0 { first_state } else { scans[count - 1].next_state }
 }
 
-spec fn are_scanned<Token: Owned, State: Owned>(
+// Whether scans that are laid end to end from `restart` are all fresh.
+spec fn is_fresh_run<Token: Owned, State: Owned>(
   scans: [Scan<Token, State>],
   restart: Int,
   first_state: State,
@@ -301,9 +304,7 @@ spec fn are_scanned<Token: Owned, State: Owned>(
 ) -> Bool {
   every index, scan in scans {
     start = restart + total_size(scans, index)
-    state = state_after(scans, index, first_state)
-    0 <= start <= text.size
-      and scans_as(text[start..], is_line_start(text, start), state, scanner, scan)
+    Entry { scan, start, state: state_after(scans, index, first_state) }.is_fresh(text, scanner)
   }
 }
 

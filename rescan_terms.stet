@@ -90,7 +90,7 @@ spec fn follow_on<Token: Owned, State: Owned + Equal>(
 
 // Whether a rescan's scans are those of a plain scan of the finished text, from its first token on,
 // and the old token that it stops at still has the right answer.
-spec fn Rescan.is_scan_of(
+spec fn Rescan.matches_text(
   self,
   tokens: TokenList<Token, State>,
   splices: [Splice],
@@ -102,7 +102,7 @@ spec fn Rescan.is_scan_of(
   if @first > tokens.count() or @first_edit > splices.size { return false }
   if not answer_stands(tokens, splices, @kept_from, @next_edit, now) { return false }
   restart = tokens.start_at(@first) + shift_of(splices, @first_edit)
-  are_scanned(@scans, restart, tokens.state_at(@first), now, scanner)
+  is_fresh_run(@scans, restart, tokens.state_at(@first), now, scanner)
 }
 
 // Whether an old token starts at the end of the edit before `next_edit`. Only there can edits that
@@ -130,36 +130,24 @@ spec fn answer_stands<Token: Owned, State: Owned>(
     or tokens.scan_at(index).agrees_with(is_line_start(now, splices[next_edit - 1].new_end))
 }
 
-// Whether an old token, moved by `shift`, is the only one that the scanner could return there.
-spec fn is_current_at<Token: Owned, State: Owned>(
+// An old token, moved by the edits before `next_edit`.
+spec fn moved_entry<Token: Owned, State: Owned>(
   tokens: TokenList<Token, State>,
+  splices: [Splice],
   index: Int,
-  shift: Int,
-  now: [u8],
-  scanner: Scanner<Token, State>,
-) -> Bool {
-  opaque
+  next_edit: Int,
+) -> Entry<Token, State> {
+  require 0 <= index < tokens.count(), 0 <= next_edit <= splices.size
 
-  if not (0 <= index < tokens.count()) { return false }
-  start = tokens.start_at(index) + shift
-  0 <= start
-    and start + tokens.scan_at(index).size <= now.size
-    and is_only_answer(
-      now[start..],
-      is_line_start(now, start),
-      tokens.state_at(index),
-      scanner,
-      tokens.scan_at(index),
-    )
+  Entry { ..entry_at(tokens, index), start: tokens.start_at(index) + shift_of(splices, next_edit) }
 }
 
-// Whether the old tokens that saw no edit are still right in the finished text, where their
-// answers stand.
-spec fn stay_current<Token: Owned, State: Owned>(
+// Whether each kept token whose answer stands is carried over into the finished text.
+spec fn are_kept_carried_over<Token: Owned + Copy + Equal, State: Owned + Copy + Equal>(
   tokens: TokenList<Token, State>,
   splices: [Splice],
   now: [u8],
-  scanner: Scanner<Token, State>,
+  was: Document<Token, State>,
 ) -> Bool {
   opaque
 
@@ -167,14 +155,14 @@ spec fn stay_current<Token: Owned, State: Owned>(
     every index in 0..tokens.count() {
       if is_kept(tokens, splices, index, next_edit)
           and answer_stands(tokens, splices, index, next_edit, now) {
-        is_current_at(tokens, index, shift_of(splices, next_edit), now, scanner)
+        moved_entry(tokens, splices, index, next_edit).is_carried_over(now, was, index)
       }
     }
   }
 }
 
 // How a plain scan of the finished text ends, from an old boundary that has moved by `shift`.
-spec fn ending_from<Token: Owned, State: Owned>(
+spec fn ending_from_old_token<Token: Owned, State: Owned>(
   tokens: TokenList<Token, State>,
   index: Int,
   shift: Int,
@@ -184,88 +172,6 @@ spec fn ending_from<Token: Owned, State: Owned>(
   require 0 <= index <= tokens.count()
 
   ending(now, tokens.start_at(index) + shift, tokens.state_at(index), scanner)
-}
-
-// Whether a scan, at this position and in this state, is a kept old token or comes from a rescan.
-spec fn is_accounted_for<Token: Owned, State: Owned + Equal>(
-  scan: Scan<Token, State>,
-  start: Int,
-  state: State,
-  was: TokenList<Token, State>,
-  splices: [Splice],
-  rescans: [Rescan<Token, State>],
-) -> Bool {
-  opaque
-
-  (any next_edit in 0..=splices.size {
-    any index in 0..was.count() {
-      is_old_token(scan, start, state, was, splices, rescans, index, next_edit)
-    }
-  })
-    or any found in rescans {
-      any index in 0..found.scans.size {
-        is_new_token(scan, start, state, was, splices, found, index)
-      }
-    }
-}
-
-spec fn is_old_token<Token: Owned, State: Owned + Equal>(
-  scan: Scan<Token, State>,
-  start: Int,
-  state: State,
-  was: TokenList<Token, State>,
-  splices: [Splice],
-  rescans: [Rescan<Token, State>],
-  index: Int,
-  next_edit: Int,
-) -> Bool {
-  opaque
-
-  require 0 <= index < was.count(), 0 <= next_edit <= splices.size
-
-  is_kept(was, splices, index, next_edit)
-    and identical(scan, was.scan_at(index))
-    and start == was.start_at(index) + shift_of(splices, next_edit)
-    and state == was.state_at(index)
-    and if is_at_edit_end(was, splices, index, next_edit) {
-      any found in rescans { found.kept_from == index and found.next_edit == next_edit }
-    }
-}
-
-spec fn is_new_token<Token: Owned, State: Owned + Equal>(
-  scan: Scan<Token, State>,
-  start: Int,
-  state: State,
-  was: TokenList<Token, State>,
-  splices: [Splice],
-  found: Rescan<Token, State>,
-  index: Int,
-) -> Bool {
-  opaque
-
-  require 0 <= index < found.scans.size
-
-  if found.first > was.count() or found.first_edit > splices.size { return false }
-  restart = was.start_at(found.first) + shift_of(splices, found.first_edit)
-  identical(scan, found.scans[index])
-    and start == restart + total_size(found.scans, index)
-    and state == state_after(found.scans, index, was.state_at(found.first))
-}
-
-// The same for the first `count` tokens.
-spec fn are_accounted_for<Token: Owned, State: Owned + Equal>(
-  tokens: TokenList<Token, State>,
-  count: Int,
-  was: TokenList<Token, State>,
-  splices: [Splice],
-  rescans: [Rescan<Token, State>],
-) -> Bool {
-  opaque
-
-  0 <= count <= tokens.count() and every index in 0..count {
-    scan = tokens.scan_at(index)
-    is_accounted_for(scan, tokens.start_at(index), tokens.state_at(index), was, splices, rescans)
-  }
 }
 
 // Whether `now` ends with the tokens of `was` from index `kept` on, moved by `shift`.
@@ -332,7 +238,6 @@ spec fn is_committed<Token: Owned, State: Owned + Equal>(
     and identical(tokens.state_at(0), was.state_at(0))
     and ((kept == was.count() and next_edit == splices.size)
       or tokens.state_at(stop) == was.state_at(kept))
-    and are_accounted_for(tokens, stop, was, splices, rescans)
 }
 
 // What `are_in_order` says of one edit and its neighbours.
@@ -387,40 +292,28 @@ proof fn cannot_rejoin<Token: Owned, State: Owned + Equal>(
   }
 }
 
-proof fn kept_stay_current<Token: Owned + Copy + Equal, State: Owned + Copy + Equal>(
+proof fn kept_see_no_edit<Token: Owned + Copy + Equal, State: Owned + Copy + Equal>(
   tokens: TokenList<Token, State>,
   was: Document<Token, State>,
   splices: [Splice],
   undo: [Edit],
   now: [u8],
   edits: [Edit],
-  scanner: Scanner<Token, State>,
 ) {
   require tokens.is_same_as(was.tokens)
   require are_splices_of(splices, edits, undo), undoes(undo, now, edits, was.bytes())
-  claim if was.is_up_to_date(scanner) { stay_current(tokens, splices, now, scanner) }
+  claim are_kept_carried_over(tokens, splices, now, was)
 
-  if was.is_up_to_date(scanner) {
-    prove every next_edit in 0..=splices.size {
-      every index in 0..tokens.count() {
-        if is_kept(tokens, splices, index, next_edit)
-            and answer_stands(tokens, splices, index, next_edit, now) {
-          is_current_at(tokens, index, shift_of(splices, next_edit), now, scanner)
-        }
+  prove every next_edit in 0..=splices.size {
+    every index in 0..tokens.count() {
+      if is_kept(tokens, splices, index, next_edit)
+          and answer_stands(tokens, splices, index, next_edit, now) {
+        moved_entry(tokens, splices, index, next_edit).is_carried_over(now, was, index)
       }
-    } by {
-      scan = tokens.scan_at(index)
-      sees_no_edit(
-        splices,
-        undo,
-        now,
-        edits,
-        was.bytes(),
-        next_edit,
-        tokens.start_at(index),
-        scan.looked,
-      )
     }
+  } by {
+    (start, looked) = (tokens.start_at(index), tokens.scan_at(index).looked)
+    sees_no_edit(splices, undo, now, edits, was.bytes(), next_edit, start, looked)
   }
 }
 
@@ -462,29 +355,33 @@ proof fn skipped_are_kept<Token: Owned, State: Owned>(
   claim is_stop(tokens, splices, first, next_edit)
 }
 
-proof fn plain_scan_passes_kept<Token: Owned, State: Owned>(
+proof fn plain_scan_passes_kept<Token: Owned + Copy + Equal, State: Owned + Copy + Equal>(
   tokens: TokenList<Token, State>,
   splices: [Splice],
   kept: Int,
   first: Int,
   next_edit: Int,
   now: [u8],
+  was: Document<Token, State>,
   scanner: Scanner<Token, State>,
 ) {
   spec shift = shift_of(splices, next_edit)
-  spec whole = ending_from(tokens, kept, shift, now, scanner)
+  spec whole = ending_from_old_token(tokens, kept, shift, now, scanner)
 
   require 0 <= kept <= first <= tokens.count(), 0 <= next_edit <= splices.size
+  require are_kept_carried_over(tokens, splices, now, was)
   require every index in kept..first { is_kept(tokens, splices, index, next_edit) }
   require every index in kept..first { answer_stands(tokens, splices, index, next_edit, now) }
   decreases first
 
-  claim if stay_current(tokens, splices, now, scanner) and whole is not :never_returns {
-    whole == ending_from(tokens, first, shift, now, scanner)
+  claim if was.is_up_to_date(scanner) and whole is not :never_returns {
+    whole == ending_from_old_token(tokens, first, shift, now, scanner)
   }
 
-  if kept < first and stay_current(tokens, splices, now, scanner) {
-    plain_scan_passes_kept(tokens, splices, kept, first - 1, next_edit, now, scanner)
+  if kept < first and was.is_up_to_date(scanner) {
+    plain_scan_passes_kept(tokens, splices, kept, first - 1, next_edit, now, was, scanner)
+    entry = moved_entry(tokens, splices, first - 1, next_edit)
+    carried_over_is_current(entry, now, was, first - 1, scanner)
   }
 }
 
@@ -497,10 +394,16 @@ proof fn plain_scan_passes_rescan<Token: Owned, State: Owned + Equal>(
   scanner: Scanner<Token, State>,
 ) {
   require found.fits(tokens, splices), found.follows(tokens, splices, kept, found.first_edit)
-  require found.is_scan_of(tokens, splices, now, scanner)
+  require found.matches_text(tokens, splices, now, scanner)
   claim if found.next_edit < splices.size {
-    ending_from(tokens, found.first, shift_of(splices, found.first_edit), now, scanner)
-      == ending_from(tokens, found.kept_from, shift_of(splices, found.next_edit), now, scanner)
+    ending_from_old_token(tokens, found.first, shift_of(splices, found.first_edit), now, scanner)
+      == ending_from_old_token(
+        tokens,
+        found.kept_from,
+        shift_of(splices, found.next_edit),
+        now,
+        scanner,
+      )
   }
 
   restart = tokens.start_at(found.first) + shift_of(splices, found.first_edit)
@@ -516,7 +419,7 @@ proof fn plain_scan_passes_scans<Token: Owned, State: Owned>(
   text: [u8],
   scanner: Scanner<Token, State>,
 ) {
-  require 0 <= count <= scans.size, are_scanned(scans, restart, state, text, scanner)
+  require 0 <= count <= scans.size, is_fresh_run(scans, restart, state, text, scanner)
   require every scan in scans { scan.size > 0 }
   decreases count
   claim ending(text, restart, state, scanner)
@@ -587,100 +490,87 @@ proof fn one_more_is_committed<Token: Owned, State: Owned + Equal>(
 
   (kept, next_edit) = (kept_after(rescans, done), edits_after(rescans, done))
   prove found.follows(was, splices, kept, next_edit)
-  skipped_are_kept(was, splices, kept, found.first, next_edit)
-  prove every index in 0..=first { identical(now.state_at(index), before.state_at(index)) }
-  prove every index in 0..now.gap() {
-    is_accounted_for(
-      now.scan_at(index),
-      now.start_at(index),
-      now.state_at(index),
-      was,
-      splices,
-      rescans,
-    )
-  } by {
-    (scan, start, state) = (now.scan_at(index), now.start_at(index), now.state_at(index))
-    if index >= first {
-      prove is_new_token(scan, start, state, was, splices, found, index - first)
-    } else if index >= kept + added {
-      prove is_old_token(scan, start, state, was, splices, rescans, index - added, next_edit)
-    }
-  }
 }
 
-// The old tokens after the last rescan are all kept.
-proof fn all_are_committed<Token: Owned, State: Owned + Equal>(
-  now: TokenList<Token, State>,
-  was: TokenList<Token, State>,
-  splices: [Splice],
-  rescans: [Rescan<Token, State>],
-) {
-  require is_committed(now, was, splices, rescans, rescans.size)
-  require edits_after(rescans, rescans.size) == splices.size
-  claim are_accounted_for(now, now.count(), was, splices, rescans)
-
-  (kept, added) = (kept_after(rescans, rescans.size), now.count() - was.count())
-  skipped_are_kept(was, splices, kept, was.count(), splices.size)
-  prove every index in kept + added..now.count() {
-    is_accounted_for(
-      now.scan_at(index),
-      now.start_at(index),
-      now.state_at(index),
-      was,
-      splices,
-      rescans,
-    )
-  }
-}
-
-proof fn accounted_for_are_current<Token: Owned, State: Owned + Equal>(
+// The old tokens that a rescan skipped are carried over, and its own are fresh.
+proof fn one_more_is_accounted_for<Token: Owned + Copy + Equal, State: Owned + Copy + Equal>(
   tokens: TokenList<Token, State>,
-  was: TokenList<Token, State>,
+  before: TokenList<Token, State>,
+  old_tokens: TokenList<Token, State>,
   splices: [Splice],
   rescans: [Rescan<Token, State>],
+  done: Int,
   now: [u8],
+  was: Document<Token, State>,
   scanner: Scanner<Token, State>,
 ) {
-  require are_accounted_for(tokens, tokens.count(), was, splices, rescans)
-  require every found in rescans { found.is_scan_of(was, splices, now, scanner) }
-  claim if depends_only_on_what_it_saw(scanner) and stay_current(was, splices, now, scanner) {
-    every index in 0..tokens.count() { is_current(tokens, index, now, scanner) }
+  spec found = rescans[done]
+  spec added = before.count() - old_tokens.count()
+  spec first = found.first + added
+  spec kept = kept_after(rescans, done)
+  spec shift = shift_of(splices, found.next_edit) - shift_of(splices, found.first_edit)
+
+  require 0 <= done < rescans.size, is_committed(before, old_tokens, splices, rescans, done)
+  require follow_on(rescans, old_tokens, splices), found.fits(old_tokens, splices)
+  require is_replaced(tokens, before, first, found.kept_from + added, found.scans, shift)
+  require every one in rescans { one.matches_text(old_tokens, splices, now, scanner) }
+  require are_kept_carried_over(old_tokens, splices, now, was)
+  require are_accounted_for(before, kept + added, now, was, scanner)
+
+  claim are_accounted_for(tokens, first + found.scans.size, now, was, scanner)
+
+  prove found.follows(old_tokens, splices, kept, edits_after(rescans, done))
+  skipped_are_accounted_for(
+    before, old_tokens, splices, rescans, done, found.first, now, was, scanner,
+  )
+  prove every index in 0..=first { identical(tokens.state_at(index), before.state_at(index)) }
+  prove every index in 0..first { entry_at(tokens, index).is_accounted_for(now, was, scanner) } by {
+    prove identical(entry_at(tokens, index), entry_at(before, index))
   }
 
-  if depends_only_on_what_it_saw(scanner) and stay_current(was, splices, now, scanner) {
-    prove every index in 0..tokens.count() { is_current(tokens, index, now, scanner) } by {
-      (scan, start, state) = (tokens.scan_at(index), tokens.start_at(index), tokens.state_at(index))
-      accounted_for_is_current(scan, start, state, was, splices, rescans, now, scanner)
-    }
+  prove every index in first..tokens.gap() { entry_at(tokens, index).is_fresh(now, scanner) } by {
+    prove found.matches_text(old_tokens, splices, now, scanner)
+    prove tokens.state_at(index)
+      == state_after(found.scans, index - first, old_tokens.state_at(found.first))
   }
 }
 
-proof fn accounted_for_is_current<Token: Owned, State: Owned + Equal>(
-  scan: Scan<Token, State>,
-  start: Int,
-  state: State,
-  was: TokenList<Token, State>,
+// The old tokens from the last rescan's stop up to `first` are carried over, if none of them looked
+// at the next edit.
+proof fn skipped_are_accounted_for<Token: Owned + Copy + Equal, State: Owned + Copy + Equal>(
+  tokens: TokenList<Token, State>,
+  old_tokens: TokenList<Token, State>,
   splices: [Splice],
   rescans: [Rescan<Token, State>],
+  done: Int,
+  first: Int,
   now: [u8],
+  was: Document<Token, State>,
   scanner: Scanner<Token, State>,
 ) {
-  spec is_right = 0 <= start <= now.size
-    and is_only_answer(now[start..], is_line_start(now, start), state, scanner, scan)
+  spec added = tokens.count() - old_tokens.count()
+  spec kept = kept_after(rescans, done)
+  spec next_edit = edits_after(rescans, done)
 
-  require is_accounted_for(scan, start, state, was, splices, rescans)
-  require every found in rescans { found.is_scan_of(was, splices, now, scanner) }
-  require depends_only_on_what_it_saw(scanner), stay_current(was, splices, now, scanner)
+  require 0 <= done <= rescans.size, is_committed(tokens, old_tokens, splices, rescans, done)
+  require kept <= first <= old_tokens.count()
+  require next_edit == splices.size
+    or none_looked_at(old_tokens, kept, first, splices[next_edit].start)
+  require every one in rescans { one.matches_text(old_tokens, splices, now, scanner) }
+  require are_kept_carried_over(old_tokens, splices, now, was)
+  require are_accounted_for(tokens, kept + added, now, was, scanner)
 
-  claim is_right
+  claim are_accounted_for(tokens, first + added, now, was, scanner)
 
-  prove every next_edit in 0..=splices.size {
-    every index in 0..was.count() {
-      if is_old_token(scan, start, state, was, splices, rescans, index, next_edit) { is_right }
-    }
+  skipped_are_kept(old_tokens, splices, kept, first, next_edit)
+
+  // A kept token at an edit's end is one that a rescan stopped at, and so checked.
+  prove answer_stands(old_tokens, splices, kept, next_edit, now)
+  prove every index in kept + added..first + added {
+    entry_at(tokens, index).is_accounted_for(now, was, scanner)
   } by {
-    // A kept token at an edit's end is one that a rescan stopped at, and so checked.
-    prove answer_stands(was, splices, index, next_edit, now)
-    prove is_current_at(was, index, shift_of(splices, next_edit), now, scanner)
+    prove moved_entry(old_tokens, splices, index - added, next_edit)
+      .is_carried_over(now, was, index - added)
+    prove entry_at(tokens, index).is_carried_over(now, was, index - added)
   }
 }

@@ -81,50 +81,88 @@ spec fn is_like<Token: Owned + Equal, State: Owned>(
     and span.end - span.start == tokens.start_at(index + 1) - tokens.start_at(index)
 }
 
-// Whether a token is what the scanner returns at its start, in the state that the last one left.
-spec fn is_scanned<Token: Owned, State: Owned>(
+// A token's scan, with the position and the state that it starts in.
+spec data Entry<Token: Owned, State: Owned> { scan: Scan<Token, State>, start: Int, state: State }
+
+spec fn entry_at<Token: Owned, State: Owned>(
   tokens: TokenList<Token, State>,
   index: Int,
-  text: [u8],
-  scanner: Scanner<Token, State>,
-) -> Bool {
-  0 <= index < tokens.count()
-    and 0 <= tokens.start_at(index) <= text.size
-    and scans_as(
-      text[tokens.start_at(index)..],
-      is_line_start(text, tokens.start_at(index)),
-      tokens.state_at(index),
-      scanner,
-      tokens.scan_at(index),
-    )
+) -> Entry<Token, State> {
+  require 0 <= index < tokens.count()
+
+  Entry {
+    scan: tokens.scan_at(index),
+    start: tokens.start_at(index),
+    state: tokens.state_at(index),
+  }
 }
 
+// Whether a token is what the scanner returns there.
+spec fn Entry.is_fresh(self, text: [u8], scanner: Scanner<Token, State>) -> Bool {
+  0 <= @start <= text.size
+    and scans_as(text[@start..], is_line_start(text, @start), @state, scanner, @scan)
+}
+
+// Whether a token is the only one that the scanner could return there. Unlike `is_fresh`, it
+// doesn't say that the scanner would return at all, so keeping an old token needs no proof of that.
+spec fn Entry.is_current(self, text: [u8], scanner: Scanner<Token, State>) -> Bool {
+  0 <= @start <= text.size
+    and is_only_answer(text[@start..], is_line_start(text, @start), @state, scanner, @scan)
+}
+
+// Whether a token is the old one at `old_index`, in an equal state and with the same text in view.
+// What it was told about the start of a line is as true as it was.
+spec fn Entry.is_carried_over<Token: Owned + Copy + Equal, State: Owned + Copy + Equal>(
+  self,
+  text: [u8],
+  was: Document<Token, State>,
+  old_index: Int,
+) -> Bool {
+  if not (0 <= old_index < was.token_count()) { return false }
+  old_start = was.tokens.start_at(old_index)
+  identical(@scan, was.tokens.scan_at(old_index))
+    and @state == was.tokens.state_at(old_index)
+    and 0 <= @start <= text.size
+    and 0 <= old_start <= was.bytes().size
+    and look_the_same(text[@start..], was.bytes()[old_start..], @scan.looked)
+    and if @scan.agrees_with(is_line_start(was.bytes(), old_start)) {
+      @scan.agrees_with(is_line_start(text, @start))
+    }
+}
+
+// Whether a token is fresh, or else is carried over from any old one.
+spec fn Entry.is_accounted_for<Token: Owned + Copy + Equal, State: Owned + Copy + Equal>(
+  self,
+  text: [u8],
+  was: Document<Token, State>,
+  scanner: Scanner<Token, State>,
+) -> Bool {
+  opaque
+
+  @is_fresh(text, scanner)
+    or any old_index in 0..was.token_count() { @is_carried_over(text, was, old_index) }
+}
+
+// The same for each of the first `count` tokens.
+spec fn are_accounted_for<Token: Owned + Copy + Equal, State: Owned + Copy + Equal>(
+  tokens: TokenList<Token, State>,
+  count: Int,
+  text: [u8],
+  was: Document<Token, State>,
+  scanner: Scanner<Token, State>,
+) -> Bool {
+  0 <= count <= tokens.count()
+    and every index in 0..count { entry_at(tokens, index).is_accounted_for(text, was, scanner) }
+}
+
+// Whether every token is fresh.
 internal spec fn Document.is_full_scan(self, scanner: Scanner<Token, State>) -> Bool {
-  every index in 0..@token_count() { is_scanned(@tokens, index, @bytes(), scanner) }
+  every index in 0..@token_count() { entry_at(@tokens, index).is_fresh(@bytes(), scanner) }
 }
 
-// Whether a token is the only one that the scanner could return at its start. Unlike `is_scanned`,
-// it doesn't say that the scanner would return there, so keeping an old token needs no proof of
-// that.
-spec fn is_current<Token: Owned, State: Owned>(
-  tokens: TokenList<Token, State>,
-  index: Int,
-  text: [u8],
-  scanner: Scanner<Token, State>,
-) -> Bool {
-  0 <= index < tokens.count()
-    and 0 <= tokens.start_at(index) <= text.size
-    and is_only_answer(
-      text[tokens.start_at(index)..],
-      is_line_start(text, tokens.start_at(index)),
-      tokens.state_at(index),
-      scanner,
-      tokens.scan_at(index),
-    )
-}
-
+// Whether every token is current.
 internal spec fn Document.is_up_to_date(self, scanner: Scanner<Token, State>) -> Bool {
-  every index in 0..@token_count() { is_current(@tokens, index, @bytes(), scanner) }
+  every index in 0..@token_count() { entry_at(@tokens, index).is_current(@bytes(), scanner) }
 }
 
 // How a scan ends. A stall holds its position.
@@ -163,41 +201,6 @@ spec fn is_next_scan<Token: Owned + Copy, State: Owned + Copy>(
       and identical(state, scan.next_state))
 }
 
-// Whether each token is an old one that would see nothing different, or comes from the scanner.
-internal spec fn Document.is_rescan_of(
-  self,
-  was: Document<Token, State>,
-  scanner: Scanner<Token, State>,
-) -> Bool {
-  every index in 0..@token_count() {
-    @has_carried_over(index, was, index)
-      or @has_carried_over(index, was, index - @token_count() + was.token_count())
-      or is_scanned(@tokens, index, @bytes(), scanner)
-  }
-}
-
-// Whether a token is the old one at `old_index`, in an equal state and with the same text in view.
-// What it was told about the start of a line is as true as it was.
-spec fn Document.has_carried_over(
-  self,
-  index: Int,
-  was: Document<Token, State>,
-  old_index: Int,
-) -> Bool {
-  if not (0 <= index < @token_count() and 0 <= old_index < was.token_count()) { return false }
-  scan = @tokens.scan_at(index)
-  start = @tokens.start_at(index)
-  old_start = was.tokens.start_at(old_index)
-  identical(scan, was.tokens.scan_at(old_index))
-    and @tokens.state_at(index) == was.tokens.state_at(old_index)
-    and 0 <= start <= @bytes().size
-    and 0 <= old_start <= was.bytes().size
-    and look_the_same(@bytes()[start..], was.bytes()[old_start..], scan.looked)
-    and if scan.agrees_with(is_line_start(was.bytes(), old_start)) {
-      scan.agrees_with(is_line_start(@bytes(), start))
-    }
-}
-
 // The old tokens from a boundary that starts alike are carried over, if their text is the same.
 proof fn rejoined_are_carried_over<Token: Owned + Copy + Equal, State: Owned + Copy + Equal>(
   now: Document<Token, State>,
@@ -217,48 +220,48 @@ proof fn rejoined_are_carried_over<Token: Owned + Copy + Equal, State: Owned + C
   }
 
   claim every index in stop..now.token_count() {
-    now.has_carried_over(index, was, index - now.token_count() + was.token_count())
+    entry_at(now.tokens, index).is_carried_over(now.bytes(), was, index - stop + kept)
   }
 
   starts_rise(was.tokens)
 }
 
-internal proof fn rescan_is_up_to_date<Token: Owned + Copy + Equal, State: Owned + Copy + Equal>(
+// A token that's carried over from a current one is current.
+proof fn carried_over_is_current<Token: Owned + Copy + Equal, State: Owned + Copy + Equal>(
+  entry: Entry<Token, State>,
+  text: [u8],
+  was: Document<Token, State>,
+  old_index: Int,
+  scanner: Scanner<Token, State>,
+) {
+  require entry.is_carried_over(text, was, old_index), was.is_up_to_date(scanner)
+  claim entry.is_current(text, scanner)
+}
+
+// So a document stays up to date through any call that accounts for all of its tokens.
+internal proof fn stays_up_to_date<Token: Owned + Copy + Equal, State: Owned + Copy + Equal>(
   now: Document<Token, State>,
   was: Document<Token, State>,
   scanner: Scanner<Token, State>,
 ) {
-  require now.is_rescan_of(was, scanner)
+  require are_accounted_for(now.tokens, now.token_count(), now.bytes(), was, scanner)
   claim if depends_only_on_what_it_saw(scanner) and was.is_up_to_date(scanner) {
     now.is_up_to_date(scanner)
   }
 
   if depends_only_on_what_it_saw(scanner) and was.is_up_to_date(scanner) {
     prove every index in 0..now.token_count() {
-      is_current(now.tokens, index, now.bytes(), scanner)
+      entry_at(now.tokens, index).is_current(now.bytes(), scanner)
     } by {
-      carried_over_is_current(now, index, was, index, scanner)
-      carried_over_is_current(
-        now,
-        index,
-        was,
-        index - now.token_count() + was.token_count(),
-        scanner,
-      )
+      entry = entry_at(now.tokens, index)
+      prove every old_index in 0..was.token_count() {
+        if entry.is_carried_over(now.bytes(), was, old_index) {
+          entry.is_current(now.bytes(), scanner)
+        }
+      } by {
+        carried_over_is_current(entry, now.bytes(), was, old_index, scanner)
+      }
     }
-  }
-}
-
-proof fn carried_over_is_current<Token: Owned + Copy + Equal, State: Owned + Copy + Equal>(
-  now: Document<Token, State>,
-  index: Int,
-  was: Document<Token, State>,
-  old_index: Int,
-  scanner: Scanner<Token, State>,
-) {
-  claim if now.has_carried_over(index, was, old_index)
-      and is_current(was.tokens, old_index, was.bytes(), scanner) {
-    is_current(now.tokens, index, now.bytes(), scanner)
   }
 }
 
@@ -345,7 +348,7 @@ proof fn plain_scan_reaches<Token: Owned, State: Owned>(
   spec whole = ending(text, 0, tokens.state_at(0), scanner)
 
   require 0 <= count <= tokens.count(), 0 <= tokens.start_at(count) <= text.size
-  require every index in 0..count { is_current(tokens, index, text, scanner) }
+  require every index in 0..count { entry_at(tokens, index).is_current(text, scanner) }
   decreases count
 
   claim if whole is not :never_returns {
