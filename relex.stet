@@ -4,7 +4,9 @@
 
 pub module
 
-part edits, rescan, describe, terms, edit_terms, rescan_terms, change_terms
+part edits, rescan, describe
+part proofs/full_scan, proofs/edited_text, proofs/splices, proofs/one_rescan, proofs/all_rescans
+part proofs/committing, proofs/stalls, proofs/changes
 
 import ./cursor {
   Scan, depends_only_on_what_it_saw, is_line_start, is_only_answer, look_the_same, scan_one,
@@ -476,4 +478,21 @@ fn Document.span(self, index: Size) -> Span<Token> {
   scan = @tokens.scan(index)
   start = @tokens.start(index)
   Span { token: scan.token, start, end: start + scan.size }
+}
+
+// The claims above are written in these terms, and those in proofs/.
+
+internal spec fn Document.bytes(self) -> [u8] { @content.bytes() }
+
+internal spec fn Document.initial_state(self) -> State { @tokens.state_at(0) }
+
+spec fn is_span_of<Token: Owned, State: Owned>(
+  span: Span<Token>,
+  tokens: TokenList<Token, State>,
+  index: Int,
+) -> Bool {
+  0 <= index < tokens.count()
+    and identical(span.token, tokens.scan_at(index).token)
+    and span.start == tokens.start_at(index)
+    and span.end == tokens.start_at(index + 1)
 }

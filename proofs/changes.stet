@@ -1,6 +1,61 @@
-// The terms for claims about applying a list of changes, and the lemmas about them.
+// Step 9: the reported changes lead from the old tokens to the new ones.
 
 part of relex
+
+spec fn is_shifted<Token: Owned>(was: Span<Token>, now: Span<Token>, shift: Int) -> Bool {
+  identical(now.token, was.token) and now.start == was.start + shift and now.end == was.end + shift
+}
+
+spec fn is_change_between<Token: Owned + Equal, State: Owned>(
+  change: Change<Token>,
+  was: TokenList<Token, State>,
+  now: TokenList<Token, State>,
+) -> Bool {
+  added = change.inserted.size - change.removed
+  later = change.first + change.inserted.size
+  change.first + change.removed <= was.count()
+    and now.count() == was.count() + added
+    and (every index in 0..change.first { now.scan_at(index).token == was.scan_at(index).token })
+    and (every index in 0..=change.first { now.start_at(index) == was.start_at(index) })
+    and (every index in change.first..later {
+      is_span_of(change.inserted[index - change.first], now, index)
+    })
+    and (every index in later..now.count() {
+      now.scan_at(index).token == was.scan_at(index - added).token
+    })
+    and every index in later..=now.count() {
+      now.start_at(index) == was.start_at(index - added) + change.shift
+    }
+}
+
+// Whether a change can't be made smaller. It could if it began or ended by replacing a token with
+// the same one, in text that the edit from `start` up to `end` left alone.
+spec fn is_smallest<Token: Owned + Equal, State: Owned>(
+  change: Change<Token>,
+  was: TokenList<Token, State>,
+  start: Int,
+  end: Int,
+) -> Bool {
+  require change.first + change.removed <= was.count()
+
+  if change.removed == 0 or change.inserted.is_empty() { return true }
+  last = change.first + change.removed - 1
+  not (was.start_at(change.first + 1) <= start and is_like(change.inserted[0], was, change.first))
+    and not (was.start_at(last) >= end
+      and is_like(change.inserted[change.inserted.size - 1], was, last))
+}
+
+// Whether a span has the same value and size as a token.
+spec fn is_like<Token: Owned + Equal, State: Owned>(
+  span: Span<Token>,
+  tokens: TokenList<Token, State>,
+  index: Int,
+) -> Bool {
+  require 0 <= index < tokens.count()
+
+  span.token == tokens.scan_at(index).token
+    and span.end - span.start == tokens.start_at(index + 1) - tokens.start_at(index)
+}
 
 // A Span whose positions have no limit.
 internal spec data Placed<Token: Owned> { token: Token, start: Int, end: Int }
@@ -41,6 +96,15 @@ internal spec fn after_changes<Token: Owned>(
 ) -> [Placed<Token>]? {
   last = changes.last() else return spans
   after_change(try after_changes(spans, changes[..changes.size - 1]), last)
+}
+
+proof fn change_leads_to<Token: Owned + Equal, State: Owned>(
+  change: Change<Token>,
+  was: TokenList<Token, State>,
+  now: TokenList<Token, State>,
+) {
+  require is_change_between(change, was, now)
+  claim after_change(placed_tokens(was), change) == placed_tokens(now)
 }
 
 // The tokens that `Revision.apply` has part of the way through.
@@ -92,15 +156,6 @@ proof fn rebuilds_one_more<Token: Owned>(
     next = partly_rebuilt(spans, first, rebuilt + change.inserted, next_kept, shift + change.shift)
     identical(after_change(so_far, change), some(next))
   }
-}
-
-proof fn change_leads_to<Token: Owned + Equal, State: Owned>(
-  change: Change<Token>,
-  was: TokenList<Token, State>,
-  now: TokenList<Token, State>,
-) {
-  require is_change_between(change, was, now)
-  claim after_change(placed_tokens(was), change) == placed_tokens(now)
 }
 
 internal proof fn placed_alike<Token: Owned>(a: [Span<Token>], b: [Span<Token>]) {

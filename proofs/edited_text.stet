@@ -1,7 +1,15 @@
-// The terms for claims about a list of edits and the text that they make, and the lemmas about
-// them.
+// Step 3: which edits are accepted, the text that they make, and the list that undoes them.
 
 part of relex
+
+spec fn is_valid_range(text: [u8], start: Int, end: Int) -> Bool {
+  start <= end and is_between_characters(text, start) and is_between_characters(text, end)
+}
+
+spec fn why_invalid(text: [u8], start: Int, end: Int) -> InvalidEdit {
+  if end < start { return :reversed }
+  if start < 0 or end > text.size { :outside_text } else { :splits_character }
+}
 
 // Whether the first `count` edits have valid ranges.
 internal spec fn are_valid(text: [u8], edits: [Edit], count: Int) -> Bool {
@@ -161,29 +169,6 @@ proof fn prefixes_go_both_ways(undo: [Edit], now: [u8], edits: [Edit], was: [u8]
   claim edited_up_to(now, undo, count) == part_of(was, 0, end_of_edits(edits, count))
 
   if count > 0 { prefixes_go_both_ways(undo, now, edits, was, count - 1) }
-}
-
-spec fn are_splices_of(splices: [Splice], edits: [Edit], undo: [Edit]) -> Bool {
-  opaque
-
-  splices.size == edits.size == undo.size and every index, splice in splices {
-    splice.start == edits[index].start
-      and splice.end == edits[index].end
-      and splice.new_start == undo[index].start
-      and splice.new_end == undo[index].end
-  }
-}
-
-proof fn splices_are_in_order(
-  splices: [Splice],
-  undo: [Edit],
-  now: [u8],
-  edits: [Edit],
-  was: [u8],
-) {
-  require are_splices_of(splices, edits, undo), can_make(was, edits), undoes(undo, now, edits, was)
-  claim are_in_order(splices, was.size, now.size)
-  claim now.size == was.size + shift_of(splices, splices.size)
 }
 
 // An undo list is valid and already in text order, and makes the old text.
