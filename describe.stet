@@ -1,4 +1,4 @@
-// Working out which of the rescanned tokens to report.
+// Putting rescanned tokens in place, and working out which of them to report.
 
 part of relex
 

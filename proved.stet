@@ -1,4 +1,5 @@
-// Laws about several calls. This file is only here for its proofs, and users can't import it.
+// Laws about several calls, which are the last step of the argument in proofs/README.md. This file
+// is only here for its proofs, and users can't import it.
 //
 // Nothing may call a pub law that takes a scanner. The prover would then cover only the scanners
 // that its callers pass.

@@ -19,6 +19,7 @@ spec fn edits_after<Token: Owned, State: Owned>(
   if count == 0 { 0 } else { rescans[count - 1].next_edit }
 }
 
+// Whether no token from index `from` up to `to` looked at this position or beyond it.
 spec fn none_looked_at<Token: Owned, State: Owned>(
   tokens: TokenList<Token, State>,
   from: Int,
@@ -100,6 +101,7 @@ spec fn Rescan.follows<Token: Owned, State: Owned + Equal>(
       or tokens.state_at(@kept_from) == state_after(@scans, @scans.size, tokens.state_at(@first)))
 }
 
+// Whether each rescan follows the one before it.
 spec fn follow_on<Token: Owned, State: Owned + Equal>(
   rescans: [Rescan<Token, State>],
   tokens: TokenList<Token, State>,
@@ -160,6 +162,7 @@ spec fn are_kept_carried_over<Token: Owned + Copy + Equal, State: Owned + Copy +
   }
 }
 
+// Kept tokens are carried over, since all that they looked at lies between two edits.
 proof fn kept_see_no_edit<Token: Owned + Copy + Equal, State: Owned + Copy + Equal>(
   tokens: TokenList<Token, State>,
   was: Document<Token, State>,
@@ -185,6 +188,7 @@ proof fn kept_see_no_edit<Token: Owned + Copy + Equal, State: Owned + Copy + Equ
   }
 }
 
+// The old tokens from one rescan's stop up to the next one's start are kept.
 proof fn skipped_are_kept<Token: Owned, State: Owned>(
   tokens: TokenList<Token, State>,
   splices: [Splice],

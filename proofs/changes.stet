@@ -6,6 +6,7 @@ spec fn is_shifted<Token: Owned>(was: Span<Token>, now: Span<Token>, shift: Int)
   identical(now.token, was.token) and now.start == was.start + shift and now.end == was.end + shift
 }
 
+// Whether a change has the new tokens that it covers, and those outside it only moved by its shift.
 spec fn is_change_between<Token: Owned + Equal, State: Owned>(
   change: Change<Token>,
   was: TokenList<Token, State>,
@@ -98,6 +99,7 @@ internal spec fn after_changes<Token: Owned>(
   after_change(try after_changes(spans, changes[..changes.size - 1]), last)
 }
 
+// Applying such a change to the old tokens gives the new ones.
 proof fn change_leads_to<Token: Owned + Equal, State: Owned>(
   change: Change<Token>,
   was: TokenList<Token, State>,
@@ -136,6 +138,7 @@ spec fn is_extended<Token: Owned>(
     }
 }
 
+// Each turn of the loop in `Revision.apply` does what applying that change would.
 proof fn rebuilds_one_more<Token: Owned>(
   spans: [Span<Token>],
   first: Int,

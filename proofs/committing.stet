@@ -118,6 +118,7 @@ proof fn next_commit_fits<Token: Owned, State: Owned + Equal>(
   }
 }
 
+// Putting the next rescan in place leaves the old tokens after it as they were, only moved.
 proof fn one_more_is_committed<Token: Owned, State: Owned + Equal>(
   now: TokenList<Token, State>,
   before: TokenList<Token, State>,

@@ -18,6 +18,7 @@ internal spec fn are_valid(text: [u8], edits: [Edit], count: Int) -> Bool {
   every index in 0..count { is_valid_range(text, edits[index].start, edits[index].end) }
 }
 
+// Whether a refusal names the first invalid edit in the list, and the right reason.
 spec fn is_first_invalid(found: InvalidEditAt, text: [u8], edits: [Edit]) -> Bool {
   edits.get(found.index) is some(step)
     and are_valid(text, edits, found.index)
@@ -57,6 +58,7 @@ internal spec fn are_apart(edits: [Edit], order: [Size], count: Int) -> Bool {
   every place in 1..count { edits[order[place - 1]].end <= edits[order[place]].start }
 }
 
+// Whether a refusal names the first neighbours in this order that overlap.
 spec fn is_first_overlap(found: Overlap, edits: [Edit], order: [Size]) -> Bool {
   require are_indexes(order, edits)
 
@@ -99,6 +101,7 @@ internal spec fn edited_up_to(text: [u8], edits: [Edit], count: Int) -> [u8] {
   edited_up_to(text, edits, count - 1) + kept + step.text.bytes
 }
 
+// A range of a text, or nothing if the range isn't within it.
 spec fn part_of(text: [u8], start: Int, end: Int) -> [u8] {
   if 0 <= start <= end <= text.size { text[start..end] } else { [] }
 }
@@ -132,6 +135,7 @@ spec fn undoes_edit(undo: [Edit], now: [u8], edits: [Edit], was: [u8], index: In
     and was[step.start..step.end] == back.text.bytes
 }
 
+// Making the next edit adds one to the undo list.
 proof fn undoes_one_more(
   undo: [Edit],
   now: [u8],

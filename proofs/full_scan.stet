@@ -87,6 +87,8 @@ internal spec fn Document.is_up_to_date(self, scanner: Scanner<Token, State>) ->
   every index in 0..@token_count() { entry_at(@tokens, index).is_current(@bytes(), scanner) }
 }
 
+// A fresh token is current, if the scanner depends only on what it saw. So a new document is up to
+// date.
 internal proof fn full_scan_is_up_to_date<Token: Owned + Copy + Equal, State: Owned + Copy + Equal>(
   document: Document<Token, State>,
   scanner: Scanner<Token, State>,
@@ -134,6 +136,7 @@ internal proof fn stays_up_to_date<Token: Owned + Copy + Equal, State: Owned + C
   }
 }
 
+// A document that's up to date has the same tokens as a full scan of its text.
 internal proof fn agrees_with_full_scan<Token: Owned + Copy + Equal, State: Owned + Copy + Equal>(
   a: Document<Token, State>,
   b: Document<Token, State>,

@@ -24,6 +24,7 @@ spec fn are_in_order(splices: [Splice], old_size: Int, new_size: Int) -> Bool {
   }
 }
 
+// Whether each splice has the range of an edit, and that of the edit that undoes it.
 spec fn are_splices_of(splices: [Splice], edits: [Edit], undo: [Edit]) -> Bool {
   opaque
 

@@ -38,6 +38,7 @@ spec fn ending_from_old_token<Token: Owned, State: Owned>(
   ending(now, tokens.start_at(index) + shift, tokens.state_at(index), scanner)
 }
 
+// A plain scan passes the end of the first `count` tokens, if they're current.
 proof fn plain_scan_reaches<Token: Owned, State: Owned>(
   tokens: TokenList<Token, State>,
   count: Int,
@@ -91,6 +92,7 @@ internal proof fn plain_scan_reaches_restart<Token: Owned + Copy + Equal, State:
   if was.is_up_to_date(scanner) { plain_scan_reaches(was.tokens, first, edited, scanner) }
 }
 
+// A plain scan goes from one rescan's stop to the next one's start, through the kept tokens.
 proof fn plain_scan_passes_kept<Token: Owned + Copy + Equal, State: Owned + Copy + Equal>(
   tokens: TokenList<Token, State>,
   splices: [Splice],
@@ -121,6 +123,7 @@ proof fn plain_scan_passes_kept<Token: Owned + Copy + Equal, State: Owned + Copy
   }
 }
 
+// A plain scan goes through a run of fresh tokens.
 proof fn plain_scan_passes_scans<Token: Owned, State: Owned>(
   scans: [Scan<Token, State>],
   count: Int,
@@ -140,6 +143,7 @@ proof fn plain_scan_passes_scans<Token: Owned, State: Owned>(
   }
 }
 
+// So it goes from a rescan's start to its stop.
 proof fn plain_scan_passes_rescan<Token: Owned, State: Owned + Equal>(
   found: Rescan<Token, State>,
   tokens: TokenList<Token, State>,
