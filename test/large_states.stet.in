@@ -1,101 +1,94 @@
 // Checks that scanners with much to remember are fast, when they're written as README.md advises.
 // large_states.sh runs it.
 import random
-import relex { Change, Document, Edit, Scanner, Span }
+import relex { Change, Edit, Scanner, Span }
 import /demo/brackets
 import /demo/declared_names
 import /demo/fixed_names
-import /test/workload { line, timed, within_limit }
+import /test/timing { Job, open, open_timed }
+import /test/workload { line, renames }
 
 const line_count = 240_000
 
 // This leaves room for a busy machine, even where a full scan is over in a moment.
 fn limit_for(full_scan: Duration) -> Duration { max(full_scan * 20, 1s) }
 
-// Makes edits in one call, and returns their changes. It panics if they take more than a few full
-// scans, or give other tokens than one.
-fn check<Token: Owned + Copy + Equal, State: Owned + Copy + Equal>(
-  job: Str,
+// Opens a text and makes edits in one call, which may take a few full scans. Their changes have to
+// pass `are_right`.
+fn check_edits<Token: Owned + Copy + Equal, State: Owned + Copy + Equal>(
+  name: Str,
   text: Str,
   edits: [Edit],
   state: State,
   scanner: Scanner<Token, State>,
-) -> List<Change<Token>> {
-  var document = open("", state, scanner)
-  full_scan = timed("a full scan", 1, _ => document = open(text, state, scanner))
-  revision = within_limit("  {job}", limit_for(full_scan), () => {
-    document.replace_many(edits, scanner) catch e { panic("{e}") }
-  })
-
-  expect_that(document.spans() == open(document.text(), state, scanner).spans())
-  revision.changes
-}
-
-fn open<Token: Owned + Copy + Equal, State: Owned + Copy + Equal>(
-  text: Str,
-  state: State,
-  scanner: Scanner<Token, State>,
-) -> Document<Token, State> {
-  Document.new(text, state, scanner) catch e { panic("{e}") }
-}
-
-fn expect_that(is_right: Bool) {
-  if not is_right { panic("the last job gave the wrong tokens or changes") }
+  are_right: fn([Change<Token>]) -> Bool,
+) {
+  var (document, full_scan) = open_timed(text, state, scanner)
+  job = Job { name, limit: limit_for(full_scan) }
+  revision = job.replace_many(edit document, edits, state, scanner)
+  job.check(are_right(revision.changes), "the changes are wrong")
 }
 
 fn typing(position: Int, text: Str) -> List<Edit> {
   [Edit { start: position, end: position, text }]
 }
 
-// Renames `total` on 100,000 of the lines that start at a position.
-fn renames(from: Int) -> List<Edit> {
-  List.filled_by(100_000, index => {
-    start = from + index * line_count / 100_000 * line.size + "let ".size
-    Edit { start, end: start + "total".size, text: "name{index}" }
-  })
-}
-
 fn check_fixed_names(scanner: Scanner<fixed_names.Kind, Bool>) {
   text = line.repeat(line_count)
-  opened = check("opening a comment", text, typing(0, "/*"), false, scanner)[0].inserted
-  expect_that(opened.size == line_count and opened.all(span => span.token == :comment))
+  check_edits("opening a comment", text, typing(0, "/*"), false, scanner, changes => {
+    opened = changes[0].inserted
+    opened.size == line_count and opened.all(span => span.token == :comment)
+  })
 
-  renamed = check("100,000 renames", text, renames(0), false, scanner)
-  expect_that(renamed.count(change => change.inserted[0].token == :known) == 10_000)
+  edits = renames(0, line_count, 100_000, index => "name{index}")
+  check_edits("100,000 renames with fixed names", text, edits, false, scanner, changes => {
+    changes.count(change => change.inserted[0].token == :known) == 10_000
+  })
 }
 
 fn check_declared_names() {
   heading = "@ " + List.filled_by(10_000, index => "name{index}").join(" ")
   text = heading + "\n" + line.repeat(line_count)
   state = declared_names.no_names()
-  changes = check("changing a name", text, typing(heading.size, "x"), state, declared_names.scan)
-  span = Span { token: declared_names.Kind.declaration, start: 0, end: heading.size + 1 }
-  expect_that(changes == [Change { first: 0, removed: 1, inserted: [span], shift: 1 }])
+  typed = typing(heading.size, "x")
+  check_edits("changing a declared name", text, typed, state, declared_names.scan, changes => {
+    span = Span { token: declared_names.Kind.declaration, start: 0, end: heading.size + 1 }
+    changes == [Change { first: 0, removed: 1, inserted: [span], shift: 1 }]
+  })
 
-  renamed = check("100,000 renames", text, renames(heading.size + 1), state, declared_names.scan)
-  expect_that(renamed.count(change => change.inserted[0].token == :declared) == 10_000)
+  edits = renames(heading.size + 1, line_count, 100_000, index => "name{index}")
+  check_edits(
+    "100,000 renames with declared names",
+    text,
+    edits,
+    state,
+    declared_names.scan,
+    changes => {
+      changes.count(change => change.inserted[0].token == :declared) == 10_000
+    },
+  )
 }
 
 fn nested(depth: Size, inside: Str) -> Text { "(".repeat(depth) + inside + ")".repeat(depth) }
 
 fn check_brackets() {
-  var document = open("", brackets.empty(), brackets.scan)
-  full_scan = timed("a full scan", 1, _ => {
-    document = open(nested(30_000, ""), brackets.empty(), brackets.scan)
-  })
-
-  _ = within_limit("  opening a bracket before 30,000", limit_for(full_scan), () => {
-    document.replace(0, 0, "(", brackets.scan) catch e { panic("{e}") }
-  })
-
-  expect_that(document.token_count() == 60_001)
+  var (document, full_scan) = open_timed(nested(30_000, ""), brackets.empty(), brackets.scan)
+  job = Job { name: "opening a bracket before 30,000", limit: limit_for(full_scan) }
+  job.time(1, _ => document.replace(0, 0, "(", brackets.scan))
+  job.check(document.token_count() == 60_001, "the tokens are wrong")
 }
 
 fn check_deep_edit() {
   var document = open(nested(10_000, "a"), brackets.empty(), brackets.scan)
-  change = document.replace(10_000, 10_001, "b", brackets.scan) catch e { panic("{e}") }
-  span = Span { token: brackets.Kind.other, start: 10_000, end: 10_001 }
-  expect_that(change == Change { first: 10_000, removed: 1, inserted: [span], shift: 0 })
+  job = Job { name: "an edit inside 10,000 brackets" }
+  job.time(1, _ => {
+    change = document.replace(10_000, 10_001, "b", brackets.scan)
+    span = Span { token: brackets.Kind.other, start: 10_000, end: 10_001 }
+    job.check(
+      change == Change { first: 10_000, removed: 1, inserted: [span], shift: 0 },
+      "the change is wrong",
+    )
+  })
 }
 
 // Edits one byte at each of `count` drawn places, to one of the given texts.
@@ -122,11 +115,12 @@ fn check_growing_state<Token: Owned + Copy + Equal, State: Owned + Copy + Equal>
 
   // A full scan is the measure of the rest, so it mustn't grow faster than the text.
   small = rows[..rows.size / 100].join("")
-  scans = timed("100 scans of a hundredth", 1, _ => {
+  scans = Job { name: "100 scans of a hundredth" }.time(1, _ => {
     for _ in 0..100 { _ = open(small, state, scanner) }
   })
 
-  _ = within_limit("  a full scan", limit_for(scans), () => open(text, state, scanner))
+  whole = Job { name: "one scan of the whole", limit: limit_for(scans) }
+  whole.time(1, _ => _ = open(text, state, scanner))
 
   var spaces = List<Edit>(), start = 0
   for one in rows {
@@ -134,17 +128,21 @@ fn check_growing_state<Token: Owned + Copy + Equal, State: Owned + Copy + Equal>
     start += one.size
   }
 
-  expect_that(check("an edit in every row", text, spaces, state, scanner).size == rows.size)
+  check_edits(
+    "an edit in every row",
+    text,
+    spaces,
+    state,
+    scanner,
+    changes => changes.size == rows.size,
+  )
+
+  // The rest are only compared with a full scan.
   first = Edit { start: 0, end: rows[0].size, text: first_row }
-  _ = check("changing the first row", text, [first], state, scanner)
+  check_edits("changing the first row", text, [first], state, scanner, _ => true)
   for count in [1, 100, 10_000] {
-    _ = check(
-      "{count} drawn edits",
-      text,
-      draw_edits(edit rng, text, count, others),
-      state,
-      scanner,
-    )
+    edits = draw_edits(edit rng, text, count, others)
+    check_edits("{count} drawn edits", text, edits, state, scanner, _ => true)
   }
 }
 

@@ -1,32 +1,42 @@
-// Checks that one call of many edits takes only a few full scans.
+// Checks that one call of many edits takes only a few full scans. With --short, it leaves out the
+// two longest jobs.
 import random
 import relex { Cursor, Edit }
-import ./workload { Kind, line, open, replace_many, scan, timed, within_limit }
+import ./timing { Job, open, open_timed }
+import ./workload { Code, Kind, line, renames, scan }
 
-// Renames `total` to `sum` on evenly spaced lines, in one call, and undoes that.
-fn check_renames(line_count: Size, spacing: Size, max_scans: Int) {
+// Passes an undo list back, within its job's limit. That has to restore the text.
+fn check_undo(job: Job, edit document: Code, undo: [Edit], text: Str) {
+  undoing = Job { ..job, name: "{job.name}, undone" }
+  undoing.replace_many(edit document, undo, false, scan)
+  undoing.check(document.text() == text, "the text wasn't put back")
+}
+
+// Renames `total` to `sum` on evenly spaced lines, which gives a small change for each.
+fn check_renames(line_count: Size, count: Size, max_scans: Int) {
   text = line.repeat(line_count)
-  var document = open("")
-  full_scan = timed("a full scan of {text.size} bytes", 1, _ => document = open(text))
-  limit = full_scan * max_scans
-  original = document.spans()
-  edits = List.filled_by(line_count / spacing, index => {
-    start = index * spacing * line.size + "let ".size
-    Edit { start, end: start + "total".size, text: "sum" }
-  })
-
-  revision =
-    within_limit("{edits.size} renames", limit, () => { replace_many(edit document, edits) })
-
-  is_right = revision.changes.size == edits.size
+  var (document, full_scan) = open_timed(text, false, scan)
+  job = Job { name: "{count} renames", limit: full_scan * max_scans }
+  revision = job.replace_many(edit document, renames(0, line_count, count, _ => "sum"), false, scan)
+  is_right = revision.changes.size == count
     and revision.changes.all(one => one.removed == 1 and one.inserted.size == 1 and one.shift == -2)
-    and document.text_size() == text.size - 2 * edits.size
+    and document.text_size() == text.size - 2 * count
     and document.token_count() == 19 * line_count
-    and document.spans() == open(document.text()).spans()
-  if not is_right { panic("the renames gave the wrong changes or tokens") }
+  job.check(is_right, "the changes or the tokens are wrong")
+  check_undo(job, edit document, revision.undo, text)
+}
 
-  _ = within_limit("undoing that", limit, () => replace_many(edit document, revision.undo))
-  if document.text() != text or document.spans() != original { panic("the undo was wrong") }
+// Makes 100,000 shuffled edits from one end of 10 MB to the other. A pass over the text for each
+// would take thousands of full scans.
+fn check_shuffled_renames(new_name: Str) {
+  line_count = 240_000
+  text = line.repeat(line_count)
+  var (document, full_scan) = open_timed(text, false, scan)
+  var edits = renames(0, line_count, 100_000, _ => new_name), rng = random.new(1)
+  rng.shuffle(edit edits)
+  job = Job { name: "{edits.size} shuffled renames to {new_name}", limit: full_scan * 20 }
+  revision = job.replace_many(edit document, edits, false, scan)
+  check_undo(job, edit document, revision.undo, text)
 }
 
 // Where a list's edits lie. Each kind asks something different of the text's storage.
@@ -68,36 +78,35 @@ fn scan_or_stall(is_in_comment: Bool, edit cursor: Cursor) -> (Kind, Bool) {
 fn check_drawn_edits(edit rng: random.Rng, placing: Placing, effect: Effect, limit: Duration) {
   row = if placing == :inside_one_token { "pricetotalweight" } else { "цена = 12 * total(x)\n" }
   text = row.repeat(1_000_000 / row.size) + "\n*/"
-  var document = open(text), spans = document.spans()
-  original = document.spans()
+  var document = open(text, false, scan)
   edits = draw_edits(edit rng, text, placing, effect)
-  undo = within_limit("{effect} edits {placing}", limit, () => {
-    revision = replace_many(edit document, edits)
-    revision.apply(edit spans)
-    revision.undo
-  })
-
-  if spans != open(document.text()).spans() { panic("the tokens differ from a full scan's") }
-  _ = within_limit("  undone", limit, () => replace_many(edit document, undo))
+  job = Job { name: "{effect} edits {placing}", limit }
+  revision = job.replace_many(edit document, edits, false, scan)
+  check_undo(job, edit document, revision.undo, text)
 
   stalling = edits + [Edit { start: text.size, end: text.size, text: "?" }]
-  is_refused = within_limit("  refused", limit, () => {
-    _ = document.replace_many(stalling, scan_or_stall) catch _ { return true }
-    false
+  refusing = Job { ..job, name: "{job.name}, refused" }
+  var is_refused = false
+  refusing.time(1, _ => {
+    _ = document.replace_many(stalling, scan_or_stall) catch _ { is_refused = true }
   })
 
-  if not is_refused or document.text() != text or document.spans() != original {
-    panic("the text and the tokens weren't put back")
-  }
+  refusing.check(is_refused and document.text() == text, "the text wasn't left as it was")
+  refusing.compare_with_full_scan(document, false, scan)
 }
 
 fn main() {
   // The limits leave room for a busy machine.
-  check_renames(24_000, 1, 20)
-  check_renames(240_000, 240, 6)
+  check_renames(24_000, 24_000, 20)
+  check_renames(240_000, 1000, 6)
+  if not Env.args().any(arg => arg == "--short") {
+    check_shuffled_renames("grand_total")
+    check_shuffled_renames("/* total")
+  }
 
   var rng = random.new(1)
-  full_scan = timed("a full scan of 1 MB", 3, _ => _ = open(line.repeat(24_000)))
+  scanning = Job { name: "a full scan of 1 MB" }
+  full_scan = scanning.time(3, _ => _ = open(line.repeat(24_000), false, scan))
   for placing in Placing.all {
     for effect in Effect.all { check_drawn_edits(edit rng, placing, effect, full_scan * 20) }
   }
