@@ -4,30 +4,28 @@ import unicode
 
 type Passage = scene_heading | action | speech
 
-// The state says how far the script has got. Each token keeps whether a scene has begun, for the
-// checker.
-type Place = at_start | before_scenes | in_scene
+// Each token keeps whether a scene has begun, for the checker.
 data Token { passage: Passage, is_in_scene: Bool }
 
-const byte_order_mark = "\u{feff}"
+// Reads one passage. The state says whether a scene has begun.
+fn scan_passage(was_in_scene: Bool, edit cursor: Cursor) -> (Token, Bool) {
+  passage = begin_passage(edit cursor)
+  finish_passage(edit cursor)
+  is_in_scene = was_in_scene or passage == :scene_heading
+  (Token { passage, is_in_scene }, is_in_scene)
+}
 
-fn scan(place: Place, edit cursor: Cursor) -> (Token, Place) {
-  if place == :at_start { cursor.eat(byte_order_mark) }
-  mark_size = cursor.consumed().size
+// Consumes a passage's first line, and returns the kind of passage that it begins.
+fn begin_passage(edit cursor: Cursor) -> Passage {
+  start = cursor.consumed().size
   cursor.eat_while(char => char.is_space())  // The script may begin with blank lines.
   cursor.eat_while(char => char != '\n')
-  first_line = cursor.consumed()[mark_size..].trim()
-  passage: Passage = if first_line.starts_with("INT.") or first_line.starts_with("EXT.") {
-    :scene_heading
-  } else if is_in_capitals(first_line) {
-    :speech
-  } else {
-    :action
-  }
+  classify(cursor.consumed()[start..].trim())
+}
 
-  finish_passage(edit cursor)
-  is_in_scene = place == :in_scene or passage == :scene_heading
-  (Token { passage, is_in_scene }, if is_in_scene { :in_scene } else { :before_scenes })
+fn classify(first_line: Str) -> Passage {
+  if first_line.starts_with("INT.") or first_line.starts_with("EXT.") { return :scene_heading }
+  if is_in_capitals(first_line) { :speech } else { :action }
 }
 
 fn is_in_capitals(line: Str) -> Bool {
@@ -49,26 +47,42 @@ fn finish_passage(edit cursor: Cursor) {
 fn problem(token: Token, text: Str) -> Str? {
   from constants
 
-  if text == byte_order_mark { return none }  // The script is empty.
-  if not token.is_in_scene { return "it comes before any scene heading" }
+  if not token.is_in_scene and not text.is_empty() { return "it comes before any scene heading" }
   if token.passage == :speech and not text.trim().contains("\n") { return "nothing is said" }
   none
 }
 
-fn check_passages(document: Document<Token, Place>, spans: [Span<Token>]) {
+fn check_passages(document: Document<Token, FileState>, spans: [Span<Token>]) {
   for span in spans {
     text = document.slice(span.start, span.end)
-    Console.print("  {span.token.passage} at {span.start}: {problem(span.token, text) else "fine"}")
+    verdict = problem(span.token, without_mark(text)) else "fine"
+    Console.print("  {span.token.passage} at {span.start}: {verdict}")
   }
 }
 
 fn main() {
   text = "INT. KITCHEN\n\nADA\n\nThe kettle boils.\n"
-  var document = Document<Token, Place>.new(text, :at_start, scan)
+  var document = Document<Token, FileState>.new(text, FileState {}, scan_file)
   Console.print("The whole script:")
   check_passages(document, document.spans())
 
   Console.print("After giving Ada a line:")
-  change = document.replace(17, 17, "\nTea?", scan)
+  change = document.replace(17, 17, "\nTea?", scan_file)
   check_passages(document, change.inserted)
 }
+
+// A file may start with a byte order mark, which isn't part of the script. The rest of this demo
+// hides it from the scanner and the checker above.
+const byte_order_mark = "\u{feff}"
+
+// A cursor doesn't tell its position, so the state has to say when it's at the start of the file.
+data FileState { is_at_start: Bool = true, is_in_scene: Bool = false }
+
+// Every byte has to be in a token, so the mark goes in the first passage.
+fn scan_file(state: FileState, edit cursor: Cursor) -> (Token, FileState) {
+  if state.is_at_start { cursor.eat(byte_order_mark) }
+  (token, is_in_scene) = scan_passage(state.is_in_scene, edit cursor)
+  (token, FileState { is_at_start: false, is_in_scene })
+}
+
+fn without_mark(text: Str) -> Str { text.trim_prefix(byte_order_mark) }

@@ -15,7 +15,7 @@ test "only the edited speech is checked again" {
   ]
 }
 
-fn open(text: Str) -> Document<Token, Place> { Document.new(text, :at_start, scan) }
+fn open(text: Str) -> Document<Token, FileState> { Document.new(text, FileState {}, scan_file) }
 
 fn passages(text: Str) -> List<Passage> { open(text).spans().map(span => span.token.passage) }
 
@@ -95,7 +95,7 @@ test "typing a byte order mark at the start only lengthens the first passage" (p
   text = picks.map(pick => pieces[pick]).join("") + "."
   var document = open(text)
   expected = document.spans().map(span => (span.token, Int(span.end)))
-  document.replace(0, 0, "\u{feff}", scan)
+  document.replace(0, 0, "\u{feff}", scan_file)
   expect document.spans().map(span => (span.token, span.end - 3)) == expected
 }
 
@@ -115,7 +115,8 @@ fn span(passage: Passage, is_in_scene: Bool, start: Size, end: Size) -> Span<Tok
 test "deleting the only scene heading has the passages after it checked again" {
   var document = open("INT. A\n\nADA\nTea?\n\nIt boils.\n")
   inserted = [span(:speech, false, 0, 10), span(:action, false, 10, 20)]
-  expect document.replace(0, 8, "", scan) == Change { first: 0, removed: 3, inserted, shift: -8 }
+  expect document.replace(0, 8, "", scan_file)
+    == Change { first: 0, removed: 3, inserted, shift: -8 }
   expect report(document.text()) == [
     "speech at 0: it comes before any scene heading",
     "action at 10: it comes before any scene heading",
@@ -125,6 +126,6 @@ test "deleting the only scene heading has the passages after it checked again" {
 test "deleting a byte order mark only changes the first passage" {
   var document = open("\u{feff}\n\nINT. A\n\nADA\nTea?\n")
   expect document.spans() == [span(:scene_heading, true, 0, 13), span(:speech, true, 13, 22)]
-  expect document.replace(0, 3, "", scan)
+  expect document.replace(0, 3, "", scan_file)
     == Change { first: 0, removed: 1, inserted: [span(:scene_heading, true, 0, 10)], shift: -3 }
 }
