@@ -1,7 +1,17 @@
 # relex
-Keeps a text's tokens current through edits. You write an ordinary scanner, and relex reruns it only where an edit could matter, and tells you which tokens changed.
+relex is a Stet package that keeps a text's tokens current while the text is edited. You write an ordinary scanner, which reads one token at a time. After each edit, relex reruns it only where the edit could matter, and tells you which tokens changed. A code editor can use that to repaint its highlighting, and a checker to recheck only what changed.
 
-Add it with `stet add PATH/TO/relex local/relex`.
+Its main promise is that after any edits, the tokens are those that scanning the whole text again would give. That's proved, on the conditions in [How sure each promise is](#how-sure-each-promise-is).
+
+## A first program
+In an empty folder, create a program and add this package to it. Put the path of this folder in place of `PATH/TO/relex`.
+
+```sh
+stet new . tool empty
+stet add PATH/TO/relex local/relex
+```
+
+Replace src/main.stet with this:
 
 ```stet
 import local/relex { Cursor, Document }
@@ -24,20 +34,28 @@ fn scan(is_quoting: Bool, edit cursor: Cursor) -> (Token, Bool) {
 fn main() {
   var document = Document<Token, Bool>.new("say 'hi' twice", false, scan)
   change = document.replace(5, 7, "hello", scan)
+  Console.print(document.text())
   for span in change.inserted {
-    Console.print("{span.token}: {document.slice(span.start, span.end)}")  // quoted: hello
+    Console.print("{span.token}: {document.slice(span.start, span.end)}")
   }
 }
 ```
 
-demo/highlight.stet is an editor's highlighter, and demo/screenplay.stet rechecks only the passages that changed. Apart from scene headings, it takes a passage for a speech exactly when its first line has a capital letter and no small one, in any alphabet. So names without capitals, as in Chinese or Arabic, aren't recognised. It ignores a byte order mark at the start, whose three bytes belong to the first passage.
+Then run `stet run`, which prints:
+
+```text
+say 'hello' twice
+quoted: hello
+```
+
+`scan` is the scanner. It reads one token through the cursor, and returns that token with the state that the next one starts in. `Document.new` runs it over the whole text, starting in the state `false`. `replace` then puts `hello` in place of the bytes from 5 up to 7, and returns a change that has just the one new token.
 
 ## Documents
-Positions count UTF-8 bytes, and a range doesn't include its end. A `Span` is a `token` with its `start` and `end`.
+A `Document` holds a text and its tokens. Positions count UTF-8 bytes, and a range doesn't include its end. A `Span` is a `token` with its `start` and `end`.
 
 | Call | What it does |
 |-|-|
-| `Document.new(text, state, scanner)` | Scans a whole text. |
+| `Document.new(text, state, scanner)` | Scans a whole text, starting in the given state. |
 | `replace(start, end, text, scanner)` | Inserts, deletes or replaces text, and returns a `Change`. |
 | `replace_many(edits, scanner)` | Makes several edits at once, and returns a `Revision`. |
 | `get(index)`, `token_count()`, `spans()` | Return a token, their number, or all of them. |
@@ -160,25 +178,32 @@ fn declare(names: Names, line: Str) -> Frozen<Names> {
 
 If there's more to remember, such as whether a comment is open, put it beside the `Frozen` in a small `data` record.
 
-| Scanner | Edit | In a native build | A full scan |
+## Speed
+An edit costs the rescanning, with its copies and comparisons of states, plus the distance from the last edit, since the text and the tokens are kept in gap buffers. Opening a comment may rescan to the end. A token that looked far ahead, such as an unclosed quote, makes each edit in its view rescan from that token. The token at an edit's end is also rescanned if it asked `is_at_line_start` before consuming anything, and the edit changed the answer.
+
+`replace_many` also costs a sort of its edits, and the distance from the first to the last. Applying a `Change` or a whole `Revision` costs one pass over your list, from the first changed token on.
+
+A cursor call doesn't get slower as a token or a line gets longer. `peek(ahead)` has to step over the characters between, but peeks from one position share that work. It starts again once you consume, so to look far ahead as you go, use `mark_end`.
+
+**For a browser, build an editor as Wasm.** Built as JavaScript (`--js` or `--lib js`), which a web page gets by default, each call of `replace` or `replace_many` also copies the whole text a few times. That's because a scanner is lent the text as one string, and JavaScript can't change a string in place. That cost is for each call, and not for each edit. So pass many edits to one `replace_many`, which takes a few full scans at most in every build.
+
+### Timings
+These times are from native builds. The plain scanner has a Bool for its state, and finds 4.6 million tokens in 10 MB.
+
+| Scanner | Job | It takes | A full scan takes |
 |-|-|-|-|
+| Plain | A keystroke in 10 MB | under 1 µs | 200 ms |
+| Plain | A keystroke at three nearby carets | a few µs | 200 ms |
+| Plain | An edit at a random place | 7 ms | 200 ms |
+| Plain | The first jump across half of the text | 85 ms | 200 ms |
+| Plain | 100,000 shuffled edits in one call, and updating a list of spans | two or three full scans | 200 ms |
 | 10,000 fixed names | Opening a comment at the top of 10 MB | 130 ms | 130 ms |
 | 10,000 fixed names | 100,000 renames in 10 MB | 170 ms | 130 ms |
 | 10,000 declared names | Changing one at the top of 10 MB | 420 ms | 190 ms |
 | 10,000 declared names | 100,000 renames in 10 MB | 190 ms | 190 ms |
 | A stack | Typing `(` before 30,000 nested pairs | 7 ms | 5 ms |
 
-## Speed
-An edit costs the rescanning, with its copies and comparisons of states, plus the distance from the last edit, since the text and the tokens are kept in gap buffers. Built as JavaScript, it has one more cost, which is given below. Opening a comment may rescan to the end. A token that looked far ahead, such as an unclosed quote, makes each edit in its view rescan from that token. The token at an edit's end is also rescanned if it asked `is_at_line_start` before consuming anything, and the edit changed the answer.
-
-`replace_many` also costs a sort of its edits, and the distance from the first to the last. Applying a `Change` or a whole `Revision` costs one pass over your list, from the first changed token on.
-
-A cursor call doesn't get slower as a token or a line gets longer. `peek(ahead)` has to step over the characters between, but peeks from one position share that work. It starts again once you consume, so to look far ahead as you go, use `mark_end`.
-
-test/large.stet uses 10 MB of text with 4.6 million tokens. A full scan takes about 200 ms, a keystroke under 1 µs, and an edit at a random place about 7 ms. The first jump across half of the text takes about 85 ms. Making 100,000 shuffled edits in one call, and updating a list of spans, takes two or three times as long as a full scan. A keystroke at three nearby carets takes a few µs.
-
-### In a browser
-**Build an editor as Wasm.** Built as JavaScript (`--js` or `--lib js`), which a web page gets by default, each call of `replace` or `replace_many` also copies the whole text a few times. That's because a scanner is lent the text as one string, and JavaScript can't change a string in place. These times are from release builds, in node 22:
+These are from release builds as JavaScript and as Wasm, in node 22.
 
 | Text | A keystroke, as JavaScript | A keystroke, as Wasm | A full scan, as JavaScript | A full scan, as Wasm |
 |-|-|-|-|-|
@@ -186,51 +211,93 @@ test/large.stet uses 10 MB of text with 4.6 million tokens. A full scan takes ab
 | 1 MB | 4.5 ms | under 0.01 ms | 210 ms | 40 ms |
 | 10 MB | 42 ms | under 0.01 ms | 1.7 s | 280 ms |
 
-That cost is for each call, and not for each edit. So pass many edits to one `replace_many`, which takes a few full scans at most in every build. As JavaScript, renaming a word on each of the 24,000 lines of 1 MB takes about 0.4 s.
+As JavaScript, renaming a word on each of the 24,000 lines of 1 MB in one call takes about 0.4 s.
 
-## What's proved
-The proofs use Int for your tokens and states. So they don't cover values that are `==` and yet differ, as can happen with a Map, a Set, a float or an `==` of your own. They assume that you pass the same scanner to every call. They say nothing about speed, and except for the cursor's calls, they don't rule out a panic. Nor do they rule out a scanner that loops forever.
+## How sure each promise is
+The tables below mark each promise in one of these ways.
 
-**For any scanner:**
-- Applying the change from `replace` to the old tokens gives the new ones, and no token that an edit reached into is left out of it. The change is as small as that allows: it never begins or ends by replacing a token that's clear of the edit with an equal one of the same size.
-- An edit is refused as invalid exactly when its range is. Any refusal leaves the text and the tokens as they were.
-- `new` fails exactly when a full scan stalls, and says where.
-- An accepted edit replaces just its range. No token is empty, and they cover the text with no gap or overlap. `get`, `spans`, `spans_in` and `index_at` agree with one another.
+| Mark | What it means |
+|-|-|
+| Proved | It's proved for any scanner. |
+| Proved without inner documents | It's proved for any scanner that makes no documents of its own. |
+| Proved for scripts | It's proved for any scanner that does nothing but make the cursor's calls. The proof takes such a scanner as a *script*, which is any series of those calls in which each answer chooses what comes next (scripted.stet). |
+| Proved for scripts and the like | It's proved for scripts, and for any other scanner whose answer depends only on its state and on what the cursor recorded. |
+| Checked on every call | The package tests it as it runs, and panics if it's false. |
+| Only tested | The named tests check it, and no proof does. |
 
-**For any scanner that makes no documents of its own:**
-- `replace` starts scanning at the earliest token that looked at the edit, and goes on token by token.
-- It stops at the first old boundary that it reaches in an equal state, at or beyond the edit's end. It may go past one only if the old token there asked whether it started a line, and the answer has changed.
-- `new` and `replace` tell each cursor that its token starts a line exactly when it's at the start of the text or right after a line feed.
+Every proof has these limits:
+- It uses Int for your tokens and states. So it doesn't cover values that are `==` and yet differ, as can happen with a Map, a Set, a float or an `==` of your own.
+- It assumes that you pass the same scanner to every call.
+- It says nothing about speed, and doesn't rule out a scanner that loops forever. Except for the cursor's calls, it doesn't rule out a panic.
 
-**For `replace_many`, with any scanner:**
-- It's refused as invalid or overlapping exactly when the table above says, and names those edits and that reason. Any refusal leaves the text and the tokens as they were.
-- If it's accepted, the text is what the edits make in text order, and the undo list has where each new text lies and what it replaced.
-- Applying its changes to the old tokens, one by one or all at once, gives the new ones. That they include every edited token and are kept small is only tested, as is where its rescans start and stop.
+### The text and its tokens
+| Promise | How sure |
+|-|-|
+| After any calls of `replace` and `replace_many`, the tokens, their positions and the final state match a full scan. In that scan, `is_at_line_start` says yes exactly at the start of the text and right after a line feed. | Proved for scripts and the like |
+| The same holds for tokens and states that hold a Text, a float, a List or a Set, for tokens with their own `==`, and for a scanner that makes documents of its own. | Only tested, in tests/own_types.tests and tests/model.tests |
+| The same holds for the stack and the declared names above, which have their own `==`. | Only tested, in test/large_states.sh, and in demo/ against scanners that keep a plain List |
+| An accepted `replace` changes just its range. After an accepted `replace_many`, the text is what the edits make in text order. | Proved |
+| No token is empty, and they cover the text with no gap or overlap. | Proved |
+| `get`, `spans`, `spans_in` and `index_at` agree with one another. | Proved |
 
-**For the cursor,** provided that the test you give `eat_while` depends only on its character:
-- Each call returns and consumes what it should, records exactly how far it looked, and never panics.
-- `is_at_line_start` consumes nothing and looks at nothing ahead. Before anything is consumed, it says whether the token starts a line, and records that answer. After that, it says whether the last character consumed is a line feed.
+### Changes and undoing
+| Promise | How sure |
+|-|-|
+| Applying the change from `replace` to the old tokens gives the new ones. So does applying those from `replace_many`, one by one or all at once. | Proved |
+| The change from `replace` has every token that the edit reached into, and is as small as that allows. It never begins or ends by replacing a token that's clear of the edit with an equal one of the same size. | Proved |
+| `replace_many` gives one change for each rescan, which has every edited token and is trimmed as `replace` would trim it. | Only tested, in tests/model.tests |
+| The undo list has where each new text lies, and what it replaced. | Proved |
+| Passing an undo list straight back is never refused, and restores the text, the tokens and the final state. | Proved for scripts and the like |
 
-**For any scanner that does nothing but make the cursor's calls:**
-- A token and the next state are what the scanner returned. The token ends between characters, at the last mark or else after what was consumed, and keeps just the lookahead and the line-start answer that the cursor recorded.
-- The scanner's answer depends only on its state and on the text and the line-start answer that the cursor recorded.
-- After any calls of `replace` and `replace_many`, the tokens, their positions and the final state match a full scan, in which `is_at_line_start` says yes exactly at the start of the text and right after a line feed.
-- A valid edit, or a list of them with no overlap, is refused exactly when a full scan of the finished text would stall, and with the same position.
-- Passing an undo list straight back is never refused, and restores the text, the tokens and the final state.
+### Refusals and panics
+| Promise | How sure |
+|-|-|
+| Any refusal leaves the text and the tokens as they were. | Proved |
+| `new` fails exactly when a full scan stalls, and says where. | Proved |
+| `replace` refuses an edit as invalid exactly when its range is. | Proved |
+| `replace` gives the right reason for an invalid edit. | Only tested, in tests/model.tests |
+| `replace_many` refuses edits as invalid or overlapping exactly when its table of failures says, and names those edits and that reason. | Proved |
+| A valid edit, or a list of them with no overlap, is refused exactly when a full scan of the finished text would stall, and with the same position. | Proved for scripts and the like |
+| The failures' messages say what was wrong. | Only tested, in relex.tests, tests/editing.tests and tests/reading.tests |
+| Positions don't overflow, and are between characters. The arguments of `slice`, `Change.apply` and `Revision.apply` are in range. | Checked on every call |
+| Given such arguments, no call on a document panics. | Only tested, in tests/model.tests |
 
-In those five proofs, a scanner is a script: any series of cursor calls in which each answer chooses what comes next (scripted.stet). The last three are also proved of any other scanner, provided that its answer depends only on its state and on what was recorded. That your scanner can do no more than a script isn't proved. It rests on the compiler, which refuses one that copies the cursor, reads its fields, changes a variable outside itself or uses a port.
+### Where your scanner is run
+| Promise | How sure |
+|-|-|
+| `replace` starts scanning at the earliest token that looked at the edit, and goes on token by token. | Proved without inner documents |
+| `replace` stops at the first old boundary that it reaches in an equal state, at or beyond the edit's end. It may go past one only if the old token there asked whether it started a line, and the answer has changed. | Proved without inner documents |
+| `new` and `replace` tell each cursor that its token starts a line exactly when it's at the start of the text or right after a line feed. | Proved without inner documents |
+| Each rescan of `replace_many` starts and stops where it should. | Only tested, in tests/model.tests |
+| In `replace_many`, the scanner only ever sees the finished text, and its line starts. | Only tested, by its tokens and stalls in tests/model.tests |
+| A NaN in the state has an edit rescanned to the end. | Only tested, in tests/own_types.tests |
 
-## What's only tested
-- test/misuse.sh checks that the compiler refuses those scanners, and that the cursor has no public field, and no call that the proof leaves out.
-- tests/model.tests makes up edits and scanners, which use every cursor call, and compares each result with a plain full scan. Beyond what's proved, it checks that no call on a document panics, and which reason `replace` gives for an invalid edit. For `replace_many`, it checks where each rescan starts and stops, and that each gives one change, which has every edited token and is trimmed as `replace` would trim it. That the scanner only ever sees the finished text, and its line starts, is tested by its tokens and stalls. Its tokens have their own `==`, and one of its `eat_while` tests keeps a count.
-- tests/line_starts.tests has examples of `is_at_line_start`, and of edits that change its answer.
-- tests/own_types.tests has tokens and states that hold a Text, a float, a List and a Set, and a scanner that makes documents of its own. It also checks that a NaN in the state has an edit rescanned to the end.
-- tests/long_tokens.tests checks that no cursor call slows down in a token of 1 MB, and that peeks share their work.
-- test/large.stet checks that typing in a large text is far cheaper than scanning it, at one caret or three, or with a scanner that asks about line starts at every token, even in one line of 10 MB. It also checks that 100,000 edits in one call take under 20 full scans, which leaves room for a busy machine.
-- test/many_edits.stet checks the same limit for drawn lists of edits of many shapes, and for undoing them and having them refused.
-- test/large_states.sh times the three scanners that have a lot to remember, and compares their tokens with a full scan. Its edits are those in the table, drawn ones, and ones inside 40,000 brackets or among 40,000 declarations. The proofs don't cover the two that have their own `==`. Tests in demo/ compare the stack and the declared names with scanners that keep a plain List.
-- Those three scripts also run as Wasm, and the last two as JavaScript.
-- Other tests cover the failures' messages and the demos.
+### The cursor
+| Promise | How sure |
+|-|-|
+| Each call returns and consumes what it should, records exactly how far it looked, and never panics. | Proved, if the test that you give `eat_while` depends only on its character |
+| `eat_while` also works with a test that keeps a count. | Only tested, in tests/model.tests |
+| `is_at_line_start` consumes nothing and looks at nothing ahead. Before anything is consumed, it says whether the token starts a line, and records that answer. After that, it says whether the last character consumed is a line feed. | Proved |
+| A token and the next state are what the scanner returned. The token ends between characters, at the last mark or else after what was consumed, and keeps just the lookahead and the line-start answer that the cursor recorded. | Proved for scripts |
+| The scanner's answer depends only on its state, and on the text and the line-start answer that the cursor recorded. | Proved for scripts |
+| Your scanner can do no more than a script. That rests on the compiler, which refuses one that copies the cursor, reads its fields, changes a variable outside itself or uses a port. The cursor has no public field, and no call that the proof leaves out. | Only tested, in test/misuse.sh |
 
-## What's checked at run time
-Positions are checked for overflow and for being between characters, and the arguments of `slice`, `Change.apply` and `Revision.apply` for being in range. Each of those panics if it fails.
+### Promises of speed
+The limits in these tests leave room for a busy machine.
+
+| Promise | How sure |
+|-|-|
+| No cursor call slows down in a token of 1 MB, and peeks share their work. | Only tested, in tests/long_tokens.tests |
+| Typing in 10 MB is far cheaper than scanning it, at one caret or three. So it is with a scanner that asks about line starts at every token, even if the text is one line. | Only tested, natively and as Wasm, in test/large.stet |
+| 100,000 shuffled edits in one call take under 20 full scans, and so does undoing them. | Only tested, natively and as Wasm, in test/many_edits.stet |
+| Renames, and drawn lists of edits of many shapes, take under 20 full scans to make or undo. So does having a drawn list refused. | Only tested, in every build, in test/many_edits.stet |
+| With a fixed table, a stack or declared names, an edit takes under 20 full scans, or else under a second. That goes for the edits in the timings, for drawn ones, and for ones inside 40,000 brackets or among 40,000 declarations. | Only tested, in every build, in test/large_states.sh |
+
+tests/model.tests makes up edits and scanners, which use every cursor call, and compares each result with a plain full scan. To run all the proofs and tests, run `stet prove` and `stet test --scripts` in this folder. proofs/README.md explains how the proofs fit together.
+
+## Demos
+You can run either demo from this folder, as in `stet run demo/highlight.stet`. They're only tested.
+
+demo/highlight.stet is an editor's highlighter, which shows what each edit would repaint.
+
+demo/screenplay.stet checks a screenplay, and rechecks only the passages that changed. Apart from scene headings, it takes a passage for a speech exactly when its first line has a capital letter and no small one, in any alphabet. So names without capitals, as in Chinese or Arabic, aren't recognised. It ignores a byte order mark at the start, whose three bytes belong to the first passage.
