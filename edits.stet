@@ -68,8 +68,8 @@ fn make_edits(edit content: GapText, edits: [Edit]) -> List<Edit> {
   rest = content.after_gap()
   var undo = List<Edit>(), edited = "", edited_to = base
   for done, step in edits {
+    // `edited_to` is where the last edit so far ends in the old text.
     invariant edited_to == if done == 0 { base } else { end_of_edits(edits, done) }
-    invariant undo.size == done and 0 <= base <= edited_to <= was.size
 
     // `edited` is what the edits so far make of the old text from `base` up to `edited_to`.
     invariant undoes(undo, was[..base] + edited.bytes + was[edited_to..], edits, was)

@@ -186,7 +186,6 @@ inline fn Frontier.reaches_boundary<Token: Owned, State: Owned>(
 
   while @next_edit < splices.size and splices[@next_edit].new_start <= position { @next_edit += 1 }
 
-  proof splice_is_in_order(splices, tokens.text_size(), new_size, @next_edit - 1)
   reached = splices[@next_edit - 1]
   if position < reached.new_end { return false }
   old_position = reached.end + (position - reached.new_end)

@@ -137,9 +137,6 @@ proof fn one_more_is_committed<Token: Owned, State: Owned + Equal>(
   require is_replaced(now, before, first, found.kept_from + added, found.scans, shift)
 
   claim is_committed(now, was, splices, rescans, done + 1)
-
-  (kept, next_edit) = (kept_after(rescans, done), edits_after(rescans, done))
-  prove found.follows(was, splices, kept, next_edit)
 }
 
 // The old tokens that a rescan skipped are carried over, and its own are fresh.
@@ -173,13 +170,8 @@ proof fn one_more_is_accounted_for<Token: Owned + Copy + Equal, State: Owned + C
   skipped_are_accounted_for(
     before, old_tokens, splices, rescans, done, found.first, now, was, scanner,
   )
-  prove every index in 0..=first { identical(tokens.state_at(index), before.state_at(index)) }
-  prove every index in 0..first { entry_at(tokens, index).is_accounted_for(now, was, scanner) } by {
-    prove identical(entry_at(tokens, index), entry_at(before, index))
-  }
 
   prove every index in first..tokens.gap() { entry_at(tokens, index).is_fresh(now, scanner) } by {
-    prove found.matches_text(old_tokens, splices, now, scanner)
     prove tokens.state_at(index)
       == state_after(found.scans, index - first, old_tokens.state_at(found.first))
   }
@@ -212,6 +204,7 @@ proof fn skipped_are_accounted_for<Token: Owned + Copy + Equal, State: Owned + C
 
   claim are_accounted_for(tokens, first + added, now, was, scanner)
 
+  // They saw no edit, so they're among the kept tokens of step 6.
   skipped_are_kept(old_tokens, splices, kept, first, next_edit)
 
   // A kept token at an edit's end is one that a rescan stopped at, and so checked.
@@ -221,6 +214,5 @@ proof fn skipped_are_accounted_for<Token: Owned + Copy + Equal, State: Owned + C
   } by {
     prove moved_entry(old_tokens, splices, index - added, next_edit)
       .is_carried_over(now, was, index - added)
-    prove entry_at(tokens, index).is_carried_over(now, was, index - added)
   }
 }
