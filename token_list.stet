@@ -57,8 +57,9 @@ internal fn TokenList.start(self, index: Size) -> Size {
   @gap_position() + @remaining(@gap()) - @remaining(index)
 }
 
-// Returns the number of bytes from the start of a token after the gap to the end of the text.
-fn TokenList.remaining(self, index: Size) -> Size {
+// Returns the number of bytes from the start of a token after the gap to the end of the text. Only
+// this module calls it, but with it private, a keystroke took 8% longer as Wasm.
+internal fn TokenList.remaining(self, index: Size) -> Size {
   require @gap() <= index <= @count()
   claim result == @remaining_at(index)
 
